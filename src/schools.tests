@@ -1,0 +1,14 @@
+import keys { KeyChecks }
+import server/scenarios { anonymous }
+import ./district { post_school, fake_keys, with_server }
+
+with scenarios, Keys, KeyChecks = fake_keys()
+
+test "a school needs a name of its own, and a caller who is signed in" {
+  with_server(() => {
+    expect post_school("Elm").text_at("name") == "Elm"
+    expect post_school("Elm").text_at("code") == "name_taken"
+    expect post_school(" ").status() == 400
+    expect anonymous().post("/schools", `{"name":"Oak"}`).status() == 401
+  })
+}
