@@ -1,0 +1,29 @@
+// Days and weeks. A week runs from Monday to Sunday, and school is open from Monday to Friday.
+import time { Date }
+
+// Postgres has no year 0.
+pub type Day = Date where it.year >= 1, "can't be in the year 0"
+
+// A week is named by its Monday.
+pub type Week = Day where it.weekday() == 1, "must be a Monday"
+
+pub type OpenDays = Int where 0 <= it <= 5
+
+pub spec fn is_in_week(day: Date, week: Week) -> Bool {
+  week.day_number() <= day.day_number() < week.day_number() + 7
+}
+
+pub fn week_of(day: Day) -> Week {
+  claim is_in_week(day, result)
+
+  day.monday()
+}
+
+// `closures` may be in any order, repeat a day, and have days of other weeks.
+pub fn open_days(week: Week, closures: [Day]) -> OpenDays {
+  claim result == range_list(0, 5).count(offset => {
+    closures.all(closed => closed.day_number() != week.day_number() + offset)
+  })
+
+  [0, 1, 2, 3, 4].count(offset => not closures.any(day => time.days_between(week, day) == offset))
+}

@@ -1,0 +1,19 @@
+fn on(text: Str) -> Day { Date.parse(text) else panic("that isn't a date") }
+
+test "a week runs from Monday to Sunday, even across a new year" {
+  expect week_of(on(each("2026-12-28", "2027-01-01", "2027-01-03"))) == on("2026-12-28")
+  expect week_of(on("2027-01-04")) == on("2027-01-04")
+}
+
+test "the first and last days have weeks" {
+  expect week_of(on("0001-01-01")) == on("0001-01-01")
+  expect week_of(on("9999-12-31")) == on("9999-12-27")
+  expect open_days(on("9999-12-27"), [on("9999-12-31")]) == 4
+}
+
+test "a closure counts once, and only on one of the week's school days" {
+  week = on("2027-02-08")
+  expect open_days(week, []) == 5
+  expect open_days(week, [on("2027-02-12"), on("2027-02-08"), on("2027-02-12")]) == 3
+  expect open_days(week, [on("2027-02-05"), on("2027-02-13"), on("2027-02-15")]) == 5
+}

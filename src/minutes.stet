@@ -1,0 +1,94 @@
+// The ledger's arithmetic, for one child and one service. Nothing here uses the database.
+import ./calendar { Day, OpenDays, Week, is_in_week, week_of }
+
+// No session is longer than a day, and no mandate asks for more than a week has.
+pub type SessionMinutes = Int where 1 <= it <= 24 * 60
+pub type WeeklyMinutes = Int where 0 <= it <= 7 * 24 * 60
+
+pub data Session { date: Day, minutes: SessionMinutes, makeup_for: Week? = none }
+
+// Where one week stands. `uncredited` is what its makeups gave beyond its shortfall.
+pub data Balance { required: Int, delivered: Int, credited: Int, uncredited: Int, shortfall: Int }
+
+pub fn required_minutes(weekly: WeeklyMinutes, open_days: OpenDays) -> WeeklyMinutes {
+  claim (result - 1) * 5 < weekly * open_days <= result * 5
+
+  // A child is owed the whole mandate in a full week, and closures never add to it.
+  claim result <= weekly and if open_days == 5 { result == weekly }
+
+  // Rounding never lets the district off a week in which school was open.
+  claim (result == 0) == (weekly == 0 or open_days == 0)
+
+  (weekly * open_days).ceil_div(5)
+}
+
+fn Session.delivered_in(self, week: Week) -> Int {
+  if @makeup_for is none and week_of(@date) == week { @minutes } else { 0 }
+}
+
+fn Session.made_up_for(self, week: Week) -> Int {
+  if @makeup_for == some(week) { @minutes } else { 0 }
+}
+
+// `sessions` may have those of other weeks too. The credit is worked out from all of them each
+// time, so the order in which they were logged doesn't matter.
+pub fn balance(week: Week, weekly: WeeklyMinutes, closures: [Day], sessions: [Session]) -> Balance {
+  claim result.required == required_minutes(weekly, calendar.open_days(week, closures))
+  claim result.delivered == sessions.sum(session => {
+    if session.makeup_for is none and is_in_week(session.date, week) { session.minutes } else { 0 }
+  })
+
+  claim result.credited + result.uncredited == sessions.sum(session => {
+    if session.makeup_for == some(week) { session.minutes } else { 0 }
+  })
+
+  // Even together, a week's makeups never credit more than it was short.
+  claim 0 <= result.credited <= max(result.required - result.delivered, 0)
+
+  // No missing minute is hidden, and none is reported that has been made up.
+  claim result.shortfall == max(result.required - result.delivered - result.credited, 0)
+  claim result.uncredited >= 0 and if result.uncredited > 0 { result.shortfall == 0 }
+
+  required = required_minutes(weekly, calendar.open_days(week, closures))
+  delivered = sessions.sum(session => session.delivered_in(week))
+  made_up = sessions.sum(session => session.made_up_for(week))
+  missed = max(required - delivered, 0)
+  credited = min(made_up, missed)
+  Balance {
+    required,
+    delivered,
+    credited,
+    uncredited: made_up - credited,
+    shortfall: missed - credited,
+  }
+}
+
+// The one week that a session counts toward.
+pub fn Session.week(self) -> Week {
+  claim if @makeup_for is some(named) { result == named } else { is_in_week(@date, result) }
+
+  @makeup_for else week_of(@date)
+}
+
+// Adding a session adds all of its minutes to its own week, and changes no other.
+pub proof fn a_session_counts_once(
+  week: Week,
+  weekly: WeeklyMinutes,
+  closures: [Day],
+  sessions: [Session],
+  added: Session,
+) {
+  require sessions.size < Size.max_items()
+
+  spec without = balance(week, weekly, closures, sessions)
+  spec with_it = balance(week, weekly, closures, sessions + [added])
+  claim if week != added.week() { with_it == without }
+  claim if week == added.week() and added.makeup_for is none {
+    with_it.delivered == without.delivered + added.minutes
+  }
+
+  claim if week == added.week() and added.makeup_for is not none {
+    with_it.delivered == without.delivered
+      and with_it.credited == without.credited + min(added.minutes, without.shortfall)
+  }
+}
