@@ -1,8 +1,9 @@
 // Who is calling, and which rows they may reach. A statement can only get a table from one of these
 // functions, and each takes the caller that it needs.
 
+import json { Json }
 import keys
-import sql
+import sql { Row }
 import server/auth
 import server/http
 import server/row_ids
@@ -12,19 +13,55 @@ import server/verbs { HasRole }
 // ## Callers
 
 // The library knows a role by its rank, and lets a higher one do all that a lower one may.
+const therapist_rank = 1
 const coordinator_rank = 2
 const admin_rank = 3
 
+pub type Therapist = HasRole<Text, therapist_rank>
 pub type Coordinator = HasRole<Text, coordinator_rank>
+pub type Admin = HasRole<Text, admin_rank>
 
-const admin_id: Str = "1"
+// The roles that a stored token can have.
+pub table Role | rank: Int {
+  therapist    | therapist_rank
+  coordinator  | coordinator_rank
+}
+
+pub Role is Json
+pub Role is Row
+
+// A migration adds this account. Its token is a setting, and is never stored.
+const admin_id = 1
+
+data StaffToken is Row { id: Int, role: Role }
 
 pub fn sign_in(request: http.SignInRequest, admin_token: keys.Key) -> auth.SignIn<Text> {
   proof = auth.verify_key("ADMIN_TOKEN", request.bearer(), admin_token) catch e {
     return auth.key_unavailable(e)
   }
 
-  auth.by_proof_lookup(proof, _ => :found(copy admin_id, admin_rank))
+  if proof is not none {
+    return auth.by_proof_lookup(proof, _ => :found("{admin_id}", admin_rank))
+  }
+
+  auth.by_hash(request.bearer(), hash => {
+    owner = Accounts.whole().find_by_token<StaffToken>("token_hash", hash) else return :unknown
+    :found("{owner.id}", owner.role.rank)
+  })
+}
+
+// ## Staff
+
+pub type Accounts {}
+Accounts is tables.Shared { name = "account" }
+
+pub Accounts is row_ids.Table {
+  Key = Int
+  fn column() -> row_ids.Column { Accounts.whole().ids_in("id") }
+}
+
+pub fn accounts(_: Admin) -> sql.Writable<Accounts, sql.Everyone> {
+  Accounts.rows().where("id <> {admin_id}")
 }
 
 // ## Schools
@@ -36,5 +73,7 @@ pub Schools is row_ids.Table {
   Key = Int
   fn column() -> row_ids.Column { Schools.whole().ids_in("id") }
 }
+
+pub fn schools(_: Therapist) -> sql.Rows<Schools> { Schools.rows().read_only() }
 
 pub fn schools_to_change(_: Coordinator) -> sql.Writable<Schools, sql.Everyone> { Schools.rows() }

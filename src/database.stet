@@ -13,5 +13,16 @@ pub Migrations is db.Schema {
       "create_school",
       "create table school (id bigserial primary key, name text not null unique)",
     ),
+    db.step(
+      "create_account",
+      """
+        create table account (
+          id bigserial primary key,
+          name text not null,
+          role text not null check (role in ('therapist', 'coordinator', 'admin')),
+          token_hash bytea unique);
+        insert into account (name, role) values ('admin', 'admin')
+        """,
+    ),
   ]
 }

@@ -26,3 +26,9 @@ pub fn admin() -> TestClient { with_token("admin", admin_token) }
 pub fn post_school(name: Str) -> Reply {
   admin().post("/schools", json.object().put("name", name).finish())
 }
+
+pub fn hire(name: Str, role: Str) -> TestClient {
+  body = json.object().put("name", name).put("role", role).finish()
+  id = admin().post("/accounts", body).int_at("id")
+  with_token(name, admin().post("/accounts/{id}/token", "").text_at("token"))
+}

@@ -1,5 +1,0 @@
-// The texts that callers may store.
-
-pub type Name = Text
-  where not it.is_blank() and it.char_count() <= 200,
-    "must have 1 to 200 characters, and not be blank"
