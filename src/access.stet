@@ -77,3 +77,30 @@ pub Schools is row_ids.Table {
 pub fn schools(_: Therapist) -> sql.Rows<Schools> { Schools.rows().read_only() }
 
 pub fn schools_to_change(_: Coordinator) -> sql.Writable<Schools, sql.Everyone> { Schools.rows() }
+
+// ## Services
+
+pub type Services {}
+Services is tables.Shared { name = "service" }
+
+pub fn services(_: Therapist) -> sql.Rows<Services> { Services.rows().read_only() }
+
+pub fn services_to_change(_: Coordinator) -> sql.Writable<Services, sql.Everyone> {
+  Services.rows()
+}
+
+// ## Students
+
+pub type Students {}
+Students is tables.Shared { name = "student" }
+
+pub Students is row_ids.Table {
+  Key = Int
+  fn column() -> row_ids.Column { Students.whole().ids_in("id") }
+}
+
+pub fn students(_: Therapist) -> sql.Rows<Students> { Students.rows().read_only() }
+
+pub fn students_to_change(_: Coordinator) -> sql.Writable<Students, sql.Everyone> {
+  Students.rows()
+}

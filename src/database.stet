@@ -24,5 +24,21 @@ pub Migrations is db.Schema {
         insert into account (name, role) values ('admin', 'admin')
         """,
     ),
+    db.step(
+      "create_service",
+      """
+        create table service (name text primary key);
+        insert into service values ('speech'), ('occupational')
+        """,
+    ),
+    db.step(
+      "create_student",
+      """
+        create table student (
+          id bigserial primary key,
+          number text not null unique,
+          name text not null)
+        """,
+    ),
   ]
 }

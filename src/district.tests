@@ -32,3 +32,9 @@ pub fn hire(name: Str, role: Str) -> TestClient {
   id = admin().post("/accounts", body).int_at("id")
   with_token(name, admin().post("/accounts/{id}/token", "").text_at("token"))
 }
+
+// Returns the student's id. Their number is their name after "no-".
+pub fn enroll(name: Str) -> Int {
+  body = json.object().put("number", "no-{name}").put("name", name).finish()
+  admin().post("/students", body).int_at("id")
+}

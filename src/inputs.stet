@@ -5,5 +5,10 @@ pub type Name = Text
   where not it.is_blank() and it.char_count() <= 200,
     "must have 1 to 200 characters, and not be blank"
 
+// It has one spelling, so that "Speech" and "speech" can't split a child's minutes between them.
+pub type Service = Text
+  where 1 <= it.size <= 60 and it.bytes.all(byte => byte is 'a'..='z' | '0'..='9' | '-'),
+    "must be 1 to 60 lower-case letters, digits and hyphens"
+
 // A list's `after` and `limit`, from the query string.
 pub type Paging = owned.Wanted<200>

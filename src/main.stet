@@ -11,10 +11,14 @@ import ./access
 import ./accounts
 import ./database
 import ./schools
+import ./services
+import ./students
 
 fn add_routes(edit router: http.Router<Text>) {
   accounts.add_routes(edit router)
   schools.add_routes(edit router)
+  services.add_routes(edit router)
+  students.add_routes(edit router)
   router.health("/healthz", () => true)
 }
 
