@@ -33,6 +33,10 @@ pub Role is Row
 // A migration adds this account. Its token is a setting, and is never stored.
 const admin_id = 1
 
+pub fn account_id<rank>(staff: HasRole<Text, rank>) -> Int {
+  staff.caller.id.to_int() else panic("sign_in names the staff by their accounts' ids")
+}
+
 data StaffToken is Row { id: Int, role: Role }
 
 pub fn sign_in(request: http.SignInRequest, admin_token: keys.Key) -> auth.SignIn<Text> {
@@ -104,3 +108,27 @@ pub fn students(_: Therapist) -> sql.Rows<Students> { Students.rows().read_only(
 pub fn students_to_change(_: Coordinator) -> sql.Writable<Students, sql.Everyone> {
   Students.rows()
 }
+
+// ## Mandates
+
+pub type Mandates {}
+Mandates is tables.Shared { name = "mandate" }
+
+pub Mandates is row_ids.Table {
+  Key = Int
+  fn column() -> row_ids.Column { Mandates.whole().ids_in("id") }
+}
+
+pub fn mandates(_: Therapist) -> sql.Rows<Mandates> { Mandates.rows().read_only() }
+
+pub fn mandates_to_change(_: Coordinator) -> sql.Writable<Mandates, sql.Everyone> {
+  Mandates.rows()
+}
+
+// ## The ledger
+// These take no caller, so package.stet lets only ledger.stet use them.
+
+pub type Ledger {}
+Ledger is tables.Shared { name = "ledger" }
+
+pub fn whole_ledger() -> sql.Writable<Ledger, sql.Everyone> { Ledger.rows() }

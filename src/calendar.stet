@@ -19,6 +19,11 @@ pub fn week_of(day: Day) -> Week {
   day.monday()
 }
 
+// Returns each week from `first` to `last`, including both.
+pub fn weeks(first: Week, last: Week) -> List<Week> {
+  first.through(last).filter_map(date => Week.of(date))
+}
+
 // `closures` may be in any order, repeat a day, and have days of other weeks.
 pub fn open_days(week: Week, closures: [Day]) -> OpenDays {
   claim result == range_list(0, 5).count(offset => {

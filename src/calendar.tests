@@ -17,3 +17,9 @@ test "a closure counts once, and only on one of the week's school days" {
   expect open_days(week, [on("2027-02-12"), on("2027-02-08"), on("2027-02-12")]) == 3
   expect open_days(week, [on("2027-02-05"), on("2027-02-13"), on("2027-02-15")]) == 5
 }
+
+test "a range of weeks has both of its ends" {
+  expect weeks(on("2027-02-01"), on("2027-02-01")) == [on("2027-02-01")]
+  expect weeks(on("2027-02-22"), on("2027-03-08"))
+    == [on("2027-02-22"), on("2027-03-01"), on("2027-03-08")]
+}

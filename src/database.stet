@@ -40,5 +40,45 @@ pub Migrations is db.Schema {
           name text not null)
         """,
     ),
+    db.step(
+      "create_mandate",
+      """
+        create table mandate (
+          id bigserial primary key,
+          student_id bigint not null references student,
+          service text not null references service,
+          school_id bigint not null references school,
+          weekly_minutes bigint not null,
+          first_week date not null,
+          last_week date not null check (last_week >= first_week),
+          set_by bigint not null references account,
+          set_at timestamptz not null default now());
+        create index mandate_by_student on mandate (student_id, id)
+        """,
+    ),
+    db.step(
+      "create_ledger",
+      """
+        create table ledger (
+          student_id bigint not null references student,
+          service text not null references service,
+          week date not null check (extract(isodow from week) = 1),
+          school_id bigint not null references school,
+          weekly_minutes bigint not null,
+          open_days bigint not null,
+          required bigint not null,
+          delivered bigint not null,
+          credited bigint not null,
+          uncredited bigint not null,
+          shortfall bigint not null,
+          primary key (student_id, service, week),
+          constraint required_is_prorated check (required = ceil(weekly_minutes * open_days / 5.0)),
+          constraint credit_is_capped
+            check (credited between 0 and greatest(required - delivered, 0)),
+          constraint shortfall_is_the_rest
+            check (shortfall = greatest(required - delivered - credited, 0)));
+        create index ledger_by_school on ledger (school_id, week)
+        """,
+    ),
   ]
 }

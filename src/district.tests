@@ -38,3 +38,23 @@ pub fn enroll(name: Str) -> Int {
   body = json.object().put("number", "no-{name}").put("name", name).finish()
   admin().post("/students", body).int_at("id")
 }
+
+pub fn open_school(name: Str) -> Int { post_school(name).int_at("id") }
+
+// Unless it's told otherwise, this covers the four weeks before the scene begins, on 2027-03-01.
+pub fn mandate(
+  student_id: Int,
+  school_id: Int,
+  weekly_minutes: Int,
+  service: Str = "speech",
+  first_week: Str = "2027-02-01",
+  last_week: Str = "2027-02-22",
+) -> Reply {
+  body = json.object()
+    .put("service", service)
+    .put("school_id", school_id)
+    .put("weekly_minutes", weekly_minutes)
+    .put("first_week", first_week)
+    .put("last_week", last_week)
+  admin().post("/students/{student_id}/mandates", body.finish())
+}

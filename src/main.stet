@@ -10,6 +10,7 @@ import server/http
 import ./access
 import ./accounts
 import ./database
+import ./mandates
 import ./schools
 import ./services
 import ./students
@@ -19,6 +20,7 @@ fn add_routes(edit router: http.Router<Text>) {
   schools.add_routes(edit router)
   services.add_routes(edit router)
   students.add_routes(edit router)
+  mandates.add_routes(edit router)
   router.health("/healthz", () => true)
 }
 

@@ -1,4 +1,5 @@
 // The ledger's arithmetic, for one child and one service. Nothing here uses the database.
+import sql { Row }
 import ./calendar { Day, OpenDays, Week, is_in_week, week_of }
 
 // No session is longer than a day, and no mandate asks for more than a week has.
@@ -9,6 +10,7 @@ pub data Session { date: Day, minutes: SessionMinutes, makeup_for: Week? = none 
 
 // Where one week stands. `uncredited` is what its makeups gave beyond its shortfall.
 pub data Balance { required: Int, delivered: Int, credited: Int, uncredited: Int, shortfall: Int }
+pub Balance is Row
 
 pub fn required_minutes(weekly: WeeklyMinutes, open_days: OpenDays) -> WeeklyMinutes {
   claim (result - 1) * 5 < weekly * open_days <= result * 5
