@@ -1,10 +1,13 @@
 // Who is calling, and which rows they may reach. A statement can only get a table from one of these
 // functions, and each takes the caller that it needs.
 
+import filters { Filter }
 import json { Json }
 import keys
 import sql { Row }
+import time { Date }
 import server/auth
+import server/db_query { column }
 import server/http
 import server/row_ids
 import server/tables
@@ -132,3 +135,59 @@ pub type Ledger {}
 Ledger is tables.Shared { name = "ledger" }
 
 pub fn whole_ledger() -> sql.Writable<Ledger, sql.Everyone> { Ledger.rows() }
+
+// ## Progress
+// Each query here has a rule for the rows that its caller may see, which no filter can widen.
+
+pub data WeekRow is Json, Row {
+  week: Date,
+  school_id: Int,
+  school_name: Text,
+  student_id: Int,
+  student_number: Text,
+  student_name: Text,
+  service: Text,
+  weekly_minutes: Int,
+  open_days: Int,
+  required: Int,
+  delivered: Int,
+  credited: Int,
+  uncredited: Int,
+  shortfall: Int,
+}
+
+pub fn visible_weeks(_: Therapist, filter: Filter) -> db_query.Query {
+  order = filters.parse_sort("week,student_id,service")
+  db_query.build("weeks", filter, order, _ => weeks_table(filters.everything()))
+}
+
+fn weeks_table(take rule: Filter) -> db_query.Table {
+  rows: sql.Rows<WeekRow> = """
+    select ledger.*, school.name as school_name,
+      student.number as student_number, student.name as student_name
+    from {Ledger.rows()}
+      join {Students.rows()} on student.id = ledger.student_id
+      join {Schools.rows()} on school.id = ledger.school_id
+    """
+  db_query.table(
+    rows,
+    fields: [
+      column("week", :date),
+      column("school_id", :int),
+      column("school_name", :text),
+      column("student_id", :int),
+      column("student_number", :text),
+      column("student_name", :text),
+      column("service", :text),
+      column("weekly_minutes", :int),
+      column("open_days", :int),
+      column("required", :int),
+      column("delivered", :int),
+      column("credited", :int),
+      column("uncredited", :int),
+      column("shortfall", :int),
+    ],
+    rule,
+    key: ["week", "student_id", "service"],
+  )
+}

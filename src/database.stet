@@ -80,5 +80,9 @@ pub Migrations is db.Schema {
         create index ledger_by_school on ledger (school_id, week)
         """,
     ),
+    db.step(
+      "index_ledger_by_week",
+      "create index ledger_by_week on ledger (week, student_id, service)",
+    ),
   ]
 }

@@ -15,7 +15,11 @@ pub fn fake_keys() -> FakeKeys {
 }
 
 // Runs the real server beside an empty database, on a simulated network and clock.
-pub fn with_server(scene: fn()) { test_db.run(server.main, database.Migrations.steps, scene) }
+pub fn with_server(scene: fn()) { with_server_in("UTC", scene) }
+
+pub fn with_server_in(time_zone: Str, scene: fn()) {
+  test_db.run(server.main, database.Migrations.steps, settings: ["TZ={time_zone}"], scene)
+}
 
 pub fn with_token(name: Str, token: Str) -> TestClient {
   as_user(name).with_header("authorization", "Bearer {token}")
@@ -57,4 +61,9 @@ pub fn mandate(
     .put("first_week", first_week)
     .put("last_week", last_week)
   admin().post("/students/{student_id}/mandates", body.finish())
+}
+
+// Returns one field of each item in a list's reply, with spaces between them.
+pub fn listed(reply: Reply, field: Str) -> Text {
+  List.filled_by(reply.int_at("items.size"), at => reply.text_at("items.{at}.{field}")).join(" ")
 }

@@ -4,6 +4,8 @@
 import cores
 import keys
 import settings
+import system
+import zone
 import server/config
 import server/db { Db }
 import server/http
@@ -11,6 +13,7 @@ import ./access
 import ./accounts
 import ./database
 import ./mandates
+import ./progress
 import ./schools
 import ./services
 import ./students
@@ -21,6 +24,7 @@ fn add_routes(edit router: http.Router<Text>) {
   services.add_routes(edit router)
   students.add_routes(edit router)
   mandates.add_routes(edit router)
+  progress.add_routes(edit router)
   router.health("/healthz", () => true)
 }
 
@@ -32,6 +36,8 @@ pub fn main() {
     fail config.invalid("ADMIN_TOKEN", "it's under 16 bytes, so it could be guessed")
   }
 
+  district_zone = zone.local(system.time_zone())
+
   // Check the settings first, since a migration can't be undone.
   http_config = http.Config { max_body: 65_536 }
   http_config.validate(host)
@@ -42,7 +48,7 @@ pub fn main() {
   opened.migrate<database.Migrations>()
 
   cores.each(config.core_count(port), _ => {
-    with Db = opened {
+    with Db = opened, settings.Given = settings.give(district_zone) {
       http.serve(
         host,
         port,

@@ -1,0 +1,38 @@
+// How each week compares with its mandate.
+import filters { Filter }
+import server/db { Page }
+import server/http
+import server/verbs { Verbs }
+import ./access { Therapist, WeekRow }
+import ./calendar { Day }
+import ./inputs { Paging, Service }
+import ./local_time
+
+pub fn add_routes(edit router: http.Router<Text>) { router.read("GET /weeks", list_weeks) }
+
+// `from` and `to` may be any days, and stand for the whole weeks that they're in.
+pub data Search is http.Query {
+  student_id: Int? = none,
+  school_id: Int? = none,
+  service: Service? = none,
+  from: Day? = none,
+  to: Day? = none,
+}
+
+pub fn Search.and_also(self, take condition: Filter) -> Filter {
+  var all: List<Filter> = [condition]
+  if @student_id is some(id) { all.push(filters.compare("student_id", :equal, :int(id))) }
+  if @school_id is some(id) { all.push(filters.compare("school_id", :equal, :int(id))) }
+  if @service is some(name) { all.push(filters.compare("service", :equal, :text(name))) }
+  if @from is some(day) {
+    all.push(filters.compare("week", :at_least, :date(day.monday())))
+  }
+
+  if @to is some(day) { all.push(filters.compare("week", :at_most, :date(day))) }
+  :all_of(all)
+}
+
+fn list_weeks(viewer: Therapist, search: Search, paging: Paging) -> Page<WeekRow> {
+  has_begun = filters.compare("week", :at_most, :date(local_time.this_week()))
+  access.visible_weeks(viewer, search.and_also(has_begun)).page<WeekRow>(paging.page())
+}
