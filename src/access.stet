@@ -85,6 +85,15 @@ pub fn schools(_: Therapist) -> sql.Rows<Schools> { Schools.rows().read_only() }
 
 pub fn schools_to_change(_: Coordinator) -> sql.Writable<Schools, sql.Everyone> { Schools.rows() }
 
+pub type Closures {}
+Closures is tables.Shared { name = "closure" }
+
+pub fn closures(_: Therapist) -> sql.Rows<Closures> { Closures.rows().read_only() }
+
+pub fn closures_to_change(_: Coordinator) -> sql.Writable<Closures, sql.Everyone> {
+  Closures.rows()
+}
+
 // ## Services
 
 pub type Services {}
@@ -135,6 +144,7 @@ pub type Ledger {}
 Ledger is tables.Shared { name = "ledger" }
 
 pub fn whole_ledger() -> sql.Writable<Ledger, sql.Everyone> { Ledger.rows() }
+pub fn all_closures() -> sql.Rows<Closures> { Closures.rows().read_only() }
 
 // ## Progress
 // Each query here has a rule for the rows that its caller may see, which no filter can widen.

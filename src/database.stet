@@ -1,6 +1,7 @@
 // The tables. At startup the server runs each step that it hasn't run before. To change a table,
 // add a step at the end, and never edit one that has run.
 import server/db
+import server/db_rules
 import server/idempotency_sql
 
 pub type Migrations {}
@@ -83,6 +84,25 @@ pub Migrations is db.Schema {
     db.step(
       "index_ledger_by_week",
       "create index ledger_by_week on ledger (week, student_id, service)",
+    ),
+    db.step(
+      "create_closure",
+      """
+        create table closure (
+          school_id bigint not null references school,
+          day date not null check (extract(isodow from day) <= 5),
+          week date not null generated always as (day + 1 - extract(isodow from day)::int) stored,
+          primary key (school_id, day));
+        create index closure_by_week on closure (school_id, week)
+        """,
+    ),
+    db_rules.always(
+      "open_days_follow_closures",
+      "ledger",
+      """
+        open_days = 5 - (
+          select count(*) from closure where school_id = ledger.school_id and week = ledger.week)
+        """,
     ),
   ]
 }

@@ -67,3 +67,12 @@ pub fn mandate(
 pub fn listed(reply: Reply, field: Str) -> Text {
   List.filled_by(reply.int_at("items.size"), at => reply.text_at("items.{at}.{field}")).join(" ")
 }
+
+// Returns one field of each of the student's weeks.
+pub fn weekly(student_id: Int, field: Str) -> Text {
+  listed(admin().get("/weeks?student_id={student_id}"), field)
+}
+
+pub fn close(school_id: Int, day: Str) -> Reply {
+  admin().put("/schools/{school_id}/closures/{day}", "")
+}

@@ -4,7 +4,7 @@
 import sql { Row }
 import server/db { Tx }
 import ./access
-import ./calendar { OpenDays, Week }
+import ./calendar { Day, OpenDays, Week }
 import ./minutes { Balance, WeeklyMinutes }
 
 pub data Key is Row { student_id: Int, service: Text, week: Week }
@@ -16,10 +16,15 @@ data Line is Row { terms: Terms, open_days: OpenDays, balance: Balance }
 
 // Writes the line for each of these weeks, in place of any that it had.
 pub fn settle(edit tx: Tx, weeks: [Terms]) {
-  lines = weeks.map(terms => Line {
-    terms,
-    open_days: calendar.open_days(terms.key.week, []),
-    balance: minutes.balance(terms.key.week, terms.weekly_minutes, [], []),
+  closures = load_closures(edit tx, weeks)
+  lines = weeks.map(terms => {
+    week = terms.key.week
+    closed = closures.get((terms.school_id, week)) else []
+    Line {
+      terms,
+      open_days: calendar.open_days(week, closed),
+      balance: minutes.balance(week, terms.weekly_minutes, closed, []),
+    }
   })
 
   _ = tx.insert_all(access.whole_ledger(), lines, on_conflict: """
@@ -28,4 +33,30 @@ pub fn settle(edit tx: Tx, weeks: [Terms]) {
       open_days = excluded.open_days, required = excluded.required, delivered = excluded.delivered,
       credited = excluded.credited, uncredited = excluded.uncredited, shortfall = excluded.shortfall
     """)
+}
+
+pub fn settle_school(edit tx: Tx, school_id: Int, week: Week) {
+  weeks = tx.all<Terms>(
+    "select * from {access.whole_ledger()} where school_id = {school_id} and week = {week}"
+  )
+  settle(edit tx, weeks)
+}
+
+data Closure is Row { school_id: Int, week: Week, day: Day }
+
+// Returns the closed days of each school and week.
+fn load_closures(edit tx: Tx, weeks: [Terms]) -> Map<(Int, Week), List<Day>> {
+  school_ids = weeks.map(terms => terms.school_id)
+  mondays = weeks.map(terms => terms.key.week)
+  rows = tx.all<Closure>("""
+    select * from {access.all_closures()}
+    where (school_id, week) in (select * from unnest({school_ids}::bigint[], {mondays}::date[]))
+    """)
+
+  var closed = Map<(Int, Week), List<Day>>()
+  for row in rows {
+    closed.get_or_insert((row.school_id, row.week), []).push(row.day)
+  }
+
+  closed
 }

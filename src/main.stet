@@ -11,6 +11,7 @@ import server/db { Db }
 import server/http
 import ./access
 import ./accounts
+import ./closures
 import ./database
 import ./mandates
 import ./progress
@@ -21,6 +22,7 @@ import ./students
 fn add_routes(edit router: http.Router<Text>) {
   accounts.add_routes(edit router)
   schools.add_routes(edit router)
+  closures.add_routes(edit router)
   services.add_routes(edit router)
   students.add_routes(edit router)
   mandates.add_routes(edit router)
