@@ -8,5 +8,5 @@ limits src/main.stet
 
   // One file says which rows a statement can reach.
   only src/access may use server/tables
-  only src/ledger may use src/access.whole_ledger, src/access.all_closures
+  only src/ledger may use src/access.whole_ledger, src/access.all_closures, src/access.all_sessions
   nobody may use db.unchecked

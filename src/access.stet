@@ -137,6 +137,22 @@ pub fn mandates_to_change(_: Coordinator) -> sql.Writable<Mandates, sql.Everyone
   Mandates.rows()
 }
 
+// ## Sessions
+
+pub type Sessions {}
+Sessions is tables.Shared { name = "session" }
+
+pub Sessions is row_ids.Table {
+  Key = Int
+  fn column() -> row_ids.Column { Sessions.whole().ids_in("id") }
+}
+
+// A therapist has their own, and a coordinator everyone's.
+pub fn sessions_to_change(staff: Therapist) -> sql.Writable<Sessions, sql.Everyone> {
+  if staff.caller.role >= coordinator_rank { return Sessions.rows() }
+  Sessions.rows().restrict_to("logged_by = {account_id(staff)}")
+}
+
 // ## The ledger
 // These take no caller, so package.stet lets only ledger.stet use them.
 
@@ -145,6 +161,7 @@ Ledger is tables.Shared { name = "ledger" }
 
 pub fn whole_ledger() -> sql.Writable<Ledger, sql.Everyone> { Ledger.rows() }
 pub fn all_closures() -> sql.Rows<Closures> { Closures.rows().read_only() }
+pub fn all_sessions() -> sql.Rows<Sessions> { Sessions.rows().read_only() }
 
 // ## Progress
 // Each query here has a rule for the rows that its caller may see, which no filter can widen.

@@ -104,5 +104,34 @@ pub Migrations is db.Schema {
           select count(*) from closure where school_id = ledger.school_id and week = ledger.week)
         """,
     ),
+    // `week` is the one week that a session counts toward.
+    db.step(
+      "create_session",
+      """
+        create table session (
+          id bigserial primary key,
+          student_id bigint not null,
+          service text not null,
+          date date not null,
+          minutes bigint not null check (minutes > 0),
+          makeup_for date,
+          week date not null
+            check (week = coalesce(makeup_for, date + 1 - extract(isodow from date)::int)),
+          logged_by bigint not null references account,
+          logged_at timestamptz not null default now(),
+          foreign key (student_id, service, week) references ledger);
+        create index session_by_week on session (student_id, service, week)
+        """,
+    ),
+    db_rules.always(
+      "delivered_adds_up",
+      "ledger",
+      """
+        delivered = (
+          select coalesce(sum(minutes), 0) from session
+          where student_id = ledger.student_id and service = ledger.service and week = ledger.week
+            and makeup_for is null)
+        """,
+    ),
   ]
 }

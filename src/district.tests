@@ -76,3 +76,26 @@ pub fn weekly(student_id: Int, field: Str) -> Text {
 pub fn close(school_id: Int, day: Str) -> Reply {
   admin().put("/schools/{school_id}/closures/{day}", "")
 }
+
+pub fn log(
+  therapist: TestClient,
+  student_id: Int,
+  date: Str,
+  minutes: Int,
+  service: Str = "speech",
+) -> Reply {
+  body = json.object()
+    .put("student_id", student_id)
+    .put("service", service)
+    .put("date", date)
+    .put("minutes", minutes)
+  therapist.post("/sessions", body.finish())
+}
+
+// Returns a student who is owed 60 minutes of speech in each week of February, at a school of
+// their own.
+pub fn enroll_with_mandate(name: Str) -> Int {
+  student_id = enroll(name)
+  expect mandate(student_id, open_school("{name}'s school"), 60).status() == 201
+  student_id
+}

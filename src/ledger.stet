@@ -5,25 +5,34 @@ import sql { Row }
 import server/db { Tx }
 import ./access
 import ./calendar { Day, OpenDays, Week }
-import ./minutes { Balance, WeeklyMinutes }
+import ./minutes { Balance, Session, WeeklyMinutes }
 
 pub data Key is Row { student_id: Int, service: Text, week: Week }
 
 // What a mandate says of one week.
 pub data Terms is Row { key: Key, school_id: Int, weekly_minutes: WeeklyMinutes }
 
-data Line is Row { terms: Terms, open_days: OpenDays, balance: Balance }
+pub data Line is Row { terms: Terms, open_days: OpenDays, balance: Balance }
+
+// Returns none if no mandate covers that week.
+pub fn find(edit tx: Tx, key: Key) -> Line? {
+  tx.one<Line>("""
+    select * from {access.whole_ledger()}
+    where student_id = {key.student_id} and service = {key.service} and week = {key.week}
+    """)
+}
 
 // Writes the line for each of these weeks, in place of any that it had.
 pub fn settle(edit tx: Tx, weeks: [Terms]) {
   closures = load_closures(edit tx, weeks)
+  sessions = load_sessions(edit tx, weeks)
   lines = weeks.map(terms => {
     week = terms.key.week
     closed = closures.get((terms.school_id, week)) else []
     Line {
       terms,
       open_days: calendar.open_days(week, closed),
-      balance: minutes.balance(week, terms.weekly_minutes, closed, []),
+      balance: minutes.balance(week, terms.weekly_minutes, closed, sessions.get(terms.key) else []),
     }
   })
 
@@ -40,6 +49,12 @@ pub fn settle_school(edit tx: Tx, school_id: Int, week: Week) {
     "select * from {access.whole_ledger()} where school_id = {school_id} and week = {week}"
   )
   settle(edit tx, weeks)
+}
+
+// Settles the week of a session that has been added or removed.
+pub fn settle_week(edit tx: Tx, key: Key) {
+  line = find(edit tx, key) else panic("a foreign key gives each session a line")
+  settle(edit tx, [line.terms])
 }
 
 data Closure is Row { school_id: Int, week: Week, day: Day }
@@ -59,4 +74,22 @@ fn load_closures(edit tx: Tx, weeks: [Terms]) -> Map<(Int, Week), List<Day>> {
   }
 
   closed
+}
+
+data Counted is Row { key: Key, session: Session }
+
+// Returns the sessions that count toward each week.
+fn load_sessions(edit tx: Tx, weeks: [Terms]) -> Map<Key, List<Session>> {
+  student_ids = weeks.map(terms => terms.key.student_id)
+  services = weeks.map(terms => terms.key.service)
+  mondays = weeks.map(terms => terms.key.week)
+  rows = tx.all<Counted>("""
+    select * from {access.all_sessions()}
+    where (student_id, service, week) in (
+      select * from unnest({student_ids}::bigint[], {services}::text[], {mondays}::date[]))
+    """)
+
+  var counted = Map<Key, List<Session>>()
+  for row in rows { counted.get_or_insert(row.key, []).push(row.session) }
+  counted
 }

@@ -17,6 +17,7 @@ import ./mandates
 import ./progress
 import ./schools
 import ./services
+import ./sessions
 import ./students
 
 fn add_routes(edit router: http.Router<Text>) {
@@ -26,6 +27,7 @@ fn add_routes(edit router: http.Router<Text>) {
   services.add_routes(edit router)
   students.add_routes(edit router)
   mandates.add_routes(edit router)
+  sessions.add_routes(edit router)
   progress.add_routes(edit router)
   router.health("/healthz", () => true)
 }

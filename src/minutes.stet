@@ -7,6 +7,7 @@ pub type SessionMinutes = Int where 1 <= it <= 24 * 60
 pub type WeeklyMinutes = Int where 0 <= it <= 7 * 24 * 60
 
 pub data Session { date: Day, minutes: SessionMinutes, makeup_for: Week? = none }
+pub Session is Row
 
 // Where one week stands. `uncredited` is what its makeups gave beyond its shortfall.
 pub data Balance { required: Int, delivered: Int, credited: Int, uncredited: Int, shortfall: Int }
