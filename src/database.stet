@@ -133,5 +133,23 @@ pub Migrations is db.Schema {
             and makeup_for is null)
         """,
     ),
+    db.step(
+      "limit_makeups",
+      """
+        alter table session add constraint makeup_comes_later check (date >= makeup_for + 7);
+        create unique index makeup_logged_once
+          on session (student_id, service, makeup_for, date, minutes) where makeup_for is not null
+        """,
+    ),
+    db_rules.always(
+      "makeups_add_up",
+      "ledger",
+      """
+        credited + uncredited = (
+          select coalesce(sum(minutes), 0) from session
+          where student_id = ledger.student_id and service = ledger.service and week = ledger.week
+            and makeup_for is not null)
+        """,
+    ),
   ]
 }

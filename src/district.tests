@@ -83,8 +83,10 @@ pub fn log(
   date: Str,
   minutes: Int,
   service: Str = "speech",
+  makeup_for: Str? = none,
 ) -> Reply {
   body = json.object()
+    .put("makeup_for", makeup_for)
     .put("student_id", student_id)
     .put("service", service)
     .put("date", date)

@@ -22,8 +22,8 @@ pub fn find(edit tx: Tx, key: Key) -> Line? {
     """)
 }
 
-// Writes the line for each of these weeks, in place of any that it had.
-pub fn settle(edit tx: Tx, weeks: [Terms]) {
+// Writes the line for each of these weeks, in place of any that it had, and returns them.
+pub fn settle(edit tx: Tx, weeks: [Terms]) -> List<Line> {
   closures = load_closures(edit tx, weeks)
   sessions = load_sessions(edit tx, weeks)
   lines = weeks.map(terms => {
@@ -42,19 +42,20 @@ pub fn settle(edit tx: Tx, weeks: [Terms]) {
       open_days = excluded.open_days, required = excluded.required, delivered = excluded.delivered,
       credited = excluded.credited, uncredited = excluded.uncredited, shortfall = excluded.shortfall
     """)
+  lines
 }
 
 pub fn settle_school(edit tx: Tx, school_id: Int, week: Week) {
   weeks = tx.all<Terms>(
     "select * from {access.whole_ledger()} where school_id = {school_id} and week = {week}"
   )
-  settle(edit tx, weeks)
+  _ = settle(edit tx, weeks)
 }
 
 // Settles the week of a session that has been added or removed.
-pub fn settle_week(edit tx: Tx, key: Key) {
+pub fn settle_week(edit tx: Tx, key: Key) -> Balance {
   line = find(edit tx, key) else panic("a foreign key gives each session a line")
-  settle(edit tx, [line.terms])
+  settle(edit tx, [line.terms])[0].balance
 }
 
 data Closure is Row { school_id: Int, week: Week, day: Day }

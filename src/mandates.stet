@@ -69,7 +69,7 @@ fn add_mandate(
     weekly_minutes: new.weekly_minutes,
   })
 
-  ledger.settle(edit tx, weeks)
+  _ = ledger.settle(edit tx, weeks)
   Created(added)
 }
 

@@ -1,4 +1,5 @@
 // The ledger's arithmetic, for one child and one service. Nothing here uses the database.
+import json { Json }
 import sql { Row }
 import ./calendar { Day, OpenDays, Week, is_in_week, week_of }
 
@@ -11,6 +12,7 @@ pub Session is Row
 
 // Where one week stands. `uncredited` is what its makeups gave beyond its shortfall.
 pub data Balance { required: Int, delivered: Int, credited: Int, uncredited: Int, shortfall: Int }
+pub Balance is Json
 pub Balance is Row
 
 pub fn required_minutes(weekly: WeeklyMinutes, open_days: OpenDays) -> WeeklyMinutes {
@@ -71,6 +73,15 @@ pub fn Session.week(self) -> Week {
   claim if @makeup_for is some(named) { result == named } else { is_in_week(@date, result) }
 
   @makeup_for else week_of(@date)
+}
+
+pub type MakeupRefusal = week_not_over | no_shortfall
+
+// Returns why a makeup given on `date` can't name `week`, which is `shortfall` minutes short.
+pub fn makeup_refusal(date: Day, week: Week, shortfall: Int) -> MakeupRefusal? {
+  claim (result is none) == (date.day_number() >= week.day_number() + 7 and shortfall > 0)
+
+  if week >= week_of(date) { :week_not_over } else if shortfall <= 0 { :no_shortfall } else { none }
 }
 
 // Adding a session adds all of its minutes to its own week, and changes no other.

@@ -1,10 +1,8 @@
 // Therapists log the sessions that they gave.
 import error
 import json { Json }
-import sql { Row }
 import server/db { Tx }
 import server/http { Created }
-import server/row
 import server/row_ids { Id }
 import server/verbs { Verbs }
 import ./access { Sessions, Therapist }
@@ -12,34 +10,54 @@ import ./calendar { Day, Week }
 import ./inputs { Service }
 import ./ledger { Key }
 import ./local_time
-import ./minutes { Session, SessionMinutes }
+import ./minutes { Balance, Session, SessionMinutes }
 
 pub fn add_routes(edit router: http.Router<Text>) {
   router.change("POST /sessions", log_session)
   router.change("DELETE /sessions/:id", remove_session)
 }
 
-data NewSession is Json { student_id: Int, service: Service, date: Day, minutes: SessionMinutes }
+data NewSession is Json {
+  student_id: Int,
+  service: Service,
+  date: Day,
+  minutes: SessionMinutes,
+  makeup_for: Week? = none,
+}
 
-// `week` is the one that the session counts toward.
-data Logged is Json, Row { id: Id<Sessions>, week: Week }
+// `week` is the one that the session counts toward, and `balance` is how it now stands.
+data Logged is Json { id: Id<Sessions>, week: Week, balance: Balance }
 
 fn log_session(staff: Therapist, edit tx: Tx, new: NewSession) -> Created<Logged> {
-  session = Session { date: new.date, minutes: new.minutes }
+  session = Session { date: new.date, minutes: new.minutes, makeup_for: new.makeup_for }
   key = Key { student_id: new.student_id, service: new.service, week: session.week() }
   error.check(session.date <= local_time.today(), "that day hasn't come yet", code: "future_date")
-  _ = ledger.find(edit tx, key)
+  line = ledger.find(edit tx, key)
     else fail error.conflict("no mandate covers that student, service and week", code: "no_mandate")
+  if session.makeup_for is some(missed) { check_makeup(session.date, missed, line.balance) }
 
-  logged = row.required(tx.execute_one<Logged>("""
+  // The only conflict that there can be is with the index makeup_logged_once.
+  id = tx.execute_one<Id<Sessions>>("""
     insert into {access.sessions_to_change(staff)}
-      (student_id, service, week, date, minutes, logged_by)
+      (student_id, service, week, date, minutes, makeup_for, logged_by)
     values ({key.student_id}, {key.service}, {key.week}, {session.date}, {session.minutes},
-      {access.account_id(staff)})
-    returning *
-    """))
-  ledger.settle_week(edit tx, key)
-  Created(logged)
+      {session.makeup_for}, {access.account_id(staff)})
+    on conflict do nothing returning id
+    """)
+    else fail error.conflict("that makeup has already been logged", code: "already_logged")
+
+  Created(Logged { id, week: key.week, balance: ledger.settle_week(edit tx, key) })
+}
+
+fn check_makeup(date: Day, missed: Week, balance: Balance) {
+  refusal = minutes.makeup_refusal(date, missed, balance.shortfall) else return
+  fail match refusal {
+    :week_not_over => error.bad_request(
+      "a makeup is for an earlier week, so log one for its own week as an ordinary session",
+      code: "week_not_over",
+    )
+    :no_shortfall => error.conflict("that week isn't short of any minutes", code: "no_shortfall")
+  }
 }
 
 // This is how a mistake is corrected. Another therapist's session gets 404.
@@ -49,5 +67,5 @@ fn remove_session(staff: Therapist, edit tx: Tx, id: Int) {
       "delete from {access.sessions_to_change(staff)} where id = {id} returning *"
     )
   )
-  ledger.settle_week(edit tx, key)
+  _ = ledger.settle_week(edit tx, key)
 }

@@ -2,7 +2,8 @@ import keys { KeyChecks }
 import tasks
 import server/scenarios
 import ./district {
-  enroll, enroll_with_mandate, fake_keys, hire, log, mandate, open_school, weekly, with_server,
+  admin, close, enroll, enroll_with_mandate, fake_keys, hire, log, mandate, open_school, weekly,
+  with_server,
 }
 
 with scenarios, Keys, KeyChecks = fake_keys()
@@ -66,5 +67,85 @@ test "a retry under the same key counts once, even if a reply is lost" {
     _ = simulate(only: [:lost_reply], () => log(tess, ann, "2027-02-02", 30))
     expect log(tess, ann, "2027-02-02", 30).status() == 201
     expect weekly(ann, "delivered") == "30 0 0 0"
+  })
+}
+
+test "a makeup credits only the week that it names, and no more than its shortfall" {
+  with_server(() => {
+    (tess, ann) = (hire("tess", "therapist"), enroll_with_mandate("ann"))
+    _ = log(tess, ann, "2027-02-02", 40)
+    expect log(tess, ann, "2027-02-16", 30, makeup_for: "2027-02-01").json_at("balance")
+      == `{"required":60,"delivered":40,"credited":20,"uncredited":10,"shortfall":0}`
+    expect weekly(ann, "delivered") == "40 0 0 0" and weekly(ann, "credited") == "20 0 0 0"
+    expect weekly(ann, "shortfall") == "0 60 60 60"
+
+    // It may be given after the mandate has ended.
+    expect log(tess, ann, "2027-03-01", 15, makeup_for: "2027-02-22").status() == 201
+  })
+}
+
+test "a makeup has to name an earlier week that's short, and is only logged once" {
+  with_server(() => {
+    (tess, ann) = (hire("tess", "therapist"), enroll_with_mandate("ann"))
+    _ = log(tess, ann, "2027-02-02", 60)
+    _ = log(tess, ann, "2027-02-21", 20, makeup_for: "2027-02-08")
+    for (week, code) in [
+      ("2027-01-25", "no_mandate"),
+      ("2027-02-01", "no_shortfall"),
+      ("2027-02-08", "already_logged"),
+      ("2027-02-15", "week_not_over"),
+      ("2027-02-22", "week_not_over"),
+    ] {
+      expect log(tess, ann, "2027-02-21", 20, makeup_for: week).text_at("code") == code
+    }
+
+    expect log(tess, ann, "2027-02-21", 20, makeup_for: "2027-02-09").status() == 400
+    expect weekly(ann, "credited") == "0 20 0 0"
+  })
+}
+
+test "a credit follows a late entry, a closure and a new mandate" {
+  with_server(() => {
+    (tess, ann, elm) = (hire("tess", "therapist"), enroll("ann"), open_school("Elm"))
+    _ = mandate(ann, elm, 60)
+    _ = log(tess, ann, "2027-02-09", 60, makeup_for: "2027-02-01")
+
+    late = log(tess, ann, "2027-02-02", 10).int_at("id")
+    expect weekly(ann, "credited") == "50 0 0 0"
+    _ = close(elm, "2027-02-05")
+    expect weekly(ann, "credited") == "38 0 0 0"
+    _ = mandate(ann, elm, 0)
+    expect weekly(ann, "credited") == "0 0 0 0" and weekly(ann, "uncredited") == "60 0 0 0"
+
+    _ = mandate(ann, elm, 100)
+    _ = admin().delete("/sessions/{late}")
+    expect weekly(ann, "credited") == "60 0 0 0" and weekly(ann, "shortfall") == "20 100 100 100"
+  })
+}
+
+test "when two therapists make up a whole week at once, only one is accepted" {
+  with_server(() => {
+    (staff, ann) =
+      ([hire("tess", "therapist"), hire("tom", "therapist")], enroll_with_mandate("ann"))
+    statuses = tasks.map_index(2, at => {
+      log(staff[at], ann, "2027-02-1{at}", 60, makeup_for: "2027-02-01").status()
+    })
+
+    expect statuses.sorted() == [201, 409]
+    expect weekly(ann, "credited") == "60 0 0 0" and weekly(ann, "uncredited") == "0 0 0 0"
+  })
+}
+
+test "a makeup, a late entry and a closure that race are all reflected" {
+  with_server(() => {
+    (tess, ann, elm) = (hire("tess", "therapist"), enroll("ann"), open_school("Elm"))
+    _ = mandate(ann, elm, 60)
+    statuses = tasks.map_index(3, at => match at {
+      0 => log(tess, ann, "2027-02-09", 60, makeup_for: "2027-02-01").status()
+      1 => log(tess, ann, "2027-02-02", 10).status()
+      else => close(elm, "2027-02-05").status()
+    })
+
+    expect statuses == [201, 201, 204] and weekly(ann, "credited") == "38 0 0 0"
   })
 }
