@@ -218,3 +218,47 @@ fn weeks_table(take rule: Filter) -> db_query.Table {
     key: ["week", "student_id", "service"],
   )
 }
+
+pub data SessionRow is Row {
+  id: Int,
+  student_id: Int,
+  school_id: Int,
+  service: Text,
+  date: Date,
+  minutes: Int,
+  makeup_for: Date?,
+  week: Date,
+  logged_by: Text,
+}
+
+pub SessionRow is Json { writes_null = true }
+
+pub fn visible_sessions(_: Therapist, filter: Filter) -> db_query.Query {
+  order = filters.parse_sort("week,id")
+  db_query.build("sessions", filter, order, _ => sessions_table(filters.everything()))
+}
+
+fn sessions_table(take rule: Filter) -> db_query.Table {
+  rows: sql.Rows<SessionRow> = """
+    select session.id, student_id, school_id, service, date, minutes, makeup_for, week,
+      account.name as logged_by
+    from {Sessions.rows()}
+      join {Ledger.rows()} using (student_id, service, week)
+      join {Accounts.rows()} on account.id = session.logged_by
+    """
+  db_query.table(
+    rows,
+    fields: [
+      column("id", :int),
+      column("student_id", :int),
+      column("school_id", :int),
+      column("service", :text),
+      column("date", :date),
+      column("minutes", :int),
+      column("makeup_for", :date),
+      column("week", :date),
+      column("logged_by", :text),
+    ],
+    rule,
+  )
+}

@@ -151,5 +151,6 @@ pub Migrations is db.Schema {
             and makeup_for is not null)
         """,
     ),
+    db.step("index_session_in_order", "create index session_in_order on session (week, id)"),
   ]
 }

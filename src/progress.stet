@@ -1,14 +1,17 @@
-// How each week compares with its mandate.
+// How each week compares with its mandate, and the sessions that count toward it.
 import filters { Filter }
 import server/db { Page }
 import server/http
 import server/verbs { Verbs }
-import ./access { Therapist, WeekRow }
+import ./access { SessionRow, Therapist, WeekRow }
 import ./calendar { Day }
 import ./inputs { Paging, Service }
 import ./local_time
 
-pub fn add_routes(edit router: http.Router<Text>) { router.read("GET /weeks", list_weeks) }
+pub fn add_routes(edit router: http.Router<Text>) {
+  router.read("GET /weeks", list_weeks)
+  router.read("GET /sessions", list_sessions)
+}
 
 // `from` and `to` may be any days, and stand for the whole weeks that they're in.
 pub data Search is http.Query {
@@ -35,4 +38,9 @@ pub fn Search.and_also(self, take condition: Filter) -> Filter {
 fn list_weeks(viewer: Therapist, search: Search, paging: Paging) -> Page<WeekRow> {
   has_begun = filters.compare("week", :at_most, :date(local_time.this_week()))
   access.visible_weeks(viewer, search.and_also(has_begun)).page<WeekRow>(paging.page())
+}
+
+fn list_sessions(viewer: Therapist, search: Search, paging: Paging) -> Page<SessionRow> {
+  filter = search.and_also(filters.everything())
+  access.visible_sessions(viewer, filter).page<SessionRow>(paging.page())
 }

@@ -1,7 +1,8 @@
 import keys { KeyChecks }
 import server/scenarios
 import ./district {
-  admin, enroll, fake_keys, listed, mandate, open_school, with_server, with_server_in,
+  admin, enroll, enroll_with_mandate, fake_keys, hire, listed, log, mandate, open_school,
+  with_server, with_server_in,
 }
 
 with scenarios, Keys, KeyChecks = fake_keys()
@@ -30,5 +31,18 @@ test "a week is listed once it has begun in the district's time zone" {
   with_server_in(time_zone, () => {
     _ = mandate(enroll("ann"), open_school("Elm"), 60, last_week: "2027-06-07")
     expect listed(admin().get("/weeks?from=2027-02-22"), "week") == weeks
+  })
+}
+
+test "a session is listed under the week that it counts toward" {
+  with_server(() => {
+    (tess, ann) = (hire("tess", "therapist"), enroll_with_mandate("ann"))
+    _ = log(tess, ann, "2027-02-09", 30)
+    _ = log(tess, ann, "2027-02-10", 20, makeup_for: "2027-02-01")
+
+    expect listed(tess.get("/sessions"), "week") == "2027-02-01 2027-02-08"
+    expect listed(tess.get("/sessions?from=2027-02-08"), "minutes") == "30"
+    makeup = tess.get("/sessions?to=2027-02-07")
+    expect listed(makeup, "date") == "2027-02-10" and listed(makeup, "logged_by") == "tess"
   })
 }
