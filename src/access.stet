@@ -184,8 +184,16 @@ pub data WeekRow is Json, Row {
 }
 
 pub fn visible_weeks(_: Therapist, filter: Filter) -> db_query.Query {
+  weeks(filters.everything(), filter)
+}
+
+pub fn district_weeks(_: Coordinator, filter: Filter) -> db_query.Query {
+  weeks(filters.everything(), filter)
+}
+
+fn weeks(rule: Filter, filter: Filter) -> db_query.Query {
   order = filters.parse_sort("week,student_id,service")
-  db_query.build("weeks", filter, order, _ => weeks_table(filters.everything()))
+  db_query.build("weeks", filter, order, _ => weeks_table(rule))
 }
 
 fn weeks_table(take rule: Filter) -> db_query.Table {

@@ -18,6 +18,7 @@ import ./progress
 import ./schools
 import ./services
 import ./sessions
+import ./shortfalls
 import ./students
 
 fn add_routes(edit router: http.Router<Text>) {
@@ -29,6 +30,7 @@ fn add_routes(edit router: http.Router<Text>) {
   mandates.add_routes(edit router)
   sessions.add_routes(edit router)
   progress.add_routes(edit router)
+  shortfalls.add_routes(edit router)
   router.health("/healthz", () => true)
 }
 

@@ -1,0 +1,54 @@
+import keys { KeyChecks }
+import server/scenarios { Reply }
+import ./district {
+  admin, close, enroll, enroll_with_mandate, fake_keys, hire, listed, log, mandate, open_school,
+  with_server,
+}
+
+with scenarios, Keys, KeyChecks = fake_keys()
+
+fn cells_of(reply: Reply) -> List<List<Text>> { csv.rows(reply.body, ',') }
+
+test "a shortfall is a week that has ended, and that sessions and makeups haven't filled" {
+  with_server(() => {
+    (tess, cora) = (hire("tess", "therapist"), hire("cora", "coordinator"))
+    ann = enroll("ann")
+    _ = mandate(ann, open_school("Elm"), 60, last_week: "2027-06-07")
+    _ = log(tess, ann, "2027-02-02", 60)
+    _ = log(tess, ann, "2027-02-16", 59)
+    _ = log(tess, ann, "2027-02-17", 60, makeup_for: "2027-02-08")
+
+    found = cora.get("/shortfalls")
+    expect listed(found, "week") == "2027-02-15 2027-02-22" and listed(found, "shortfall") == "1 60"
+    expect tess.get("/shortfalls").status() == 403 and tess.get("/shortfalls.csv").status() == 403
+  })
+}
+
+test "the state report has the shortfalls of the chosen school and service" {
+  with_server(() => {
+    (ann, elm) = (enroll("ann"), open_school("Elm"))
+    _ = enroll_with_mandate("bo")
+    _ = mandate(ann, elm, 32, last_week: "2027-02-08")
+    _ = mandate(ann, elm, 30, service: "occupational")
+    _ = close(elm, "2027-02-05")
+    _ = log(admin(), ann, "2027-02-02", 10)
+    _ = log(admin(), ann, "2027-02-09", 7, makeup_for: "2027-02-01")
+
+    report = admin().get("/shortfalls.csv?school_id={elm}&service=speech")
+    expect report.header("content-type") == "text/csv; charset=utf-8"
+    expect cells_of(report).map(cells => cells.join(",")) == [
+      "week,school,student_number,student_name,service,weekly_minutes,open_days,required,delivered,credited,shortfall",
+      "2027-02-01,Elm,no-ann,ann,speech,32,4,26,10,7,9",
+      "2027-02-08,Elm,no-ann,ann,speech,32,5,32,0,0,32",
+    ]
+    expect cells_of(admin().get("/shortfalls.csv")).size == 1 + 2 + 4 + 4
+  })
+}
+
+test "a name can't break the report's columns or run as a formula, and a number keeps its zeros" {
+  with_server(() => {
+    id = admin().post("/students", `{"number":"007","name":"Lee, \"Zoë\""}`).int_at("id")
+    _ = mandate(id, open_school("=1+1"), 60)
+    expect cells_of(admin().get("/shortfalls.csv"))[1][1..4] == ["'=1+1", "007", `Lee, "Zoë"`]
+  })
+}
