@@ -121,6 +121,24 @@ pub fn students_to_change(_: Coordinator) -> sql.Writable<Students, sql.Everyone
   Students.rows()
 }
 
+// ## Parents
+
+pub type Parents {}
+Parents is tables.Shared { name = "parent" }
+
+pub Parents is row_ids.Table {
+  Key = Int
+  fn column() -> row_ids.Column { Parents.whole().ids_in("id") }
+}
+
+// Each row says that one parent may see one child.
+pub type Guardians {}
+Guardians is tables.Shared { name = "guardian" }
+
+pub fn parents(_: Coordinator) -> sql.Writable<Parents, sql.Everyone> { Parents.rows() }
+
+pub fn guardians(_: Coordinator) -> sql.Writable<Guardians, sql.Everyone> { Guardians.rows() }
+
 // ## Mandates
 
 pub type Mandates {}

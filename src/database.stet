@@ -152,5 +152,16 @@ pub Migrations is db.Schema {
         """,
     ),
     db.step("index_session_in_order", "create index session_in_order on session (week, id)"),
+    db.step(
+      "create_parent",
+      """
+        create table parent (id bigserial primary key, email text not null unique);
+        create table guardian (
+          parent_id bigint not null references parent,
+          student_id bigint not null references student,
+          primary key (parent_id, student_id));
+        create index guardian_by_student on guardian (student_id)
+        """,
+    ),
   ]
 }

@@ -101,3 +101,7 @@ pub fn enroll_with_mandate(name: Str) -> Int {
   expect mandate(student_id, open_school("{name}'s school"), 60).status() == 201
   student_id
 }
+
+pub fn link_parent(student_id: Int, email: Str) -> Reply {
+  admin().post("/students/{student_id}/parents", json.object().put("email", email).finish())
+}

@@ -1,4 +1,6 @@
 // Inputs that several routes take.
+import error
+import smtp
 import server/owned
 
 pub type Name = Text
@@ -12,3 +14,9 @@ pub type Service = Text
 
 // A list's `after` and `limit`, from the query string.
 pub type Paging = owned.Wanted<200>
+
+// Returns the address in lower case, which is how it's stored, and how its codes are checked.
+pub fn email(given: Str) -> Text {
+  address = error.check_field("email", smtp.Address.parse(given), "isn't an email address")
+  address.as_str().lower_ascii()
+}

@@ -13,6 +13,7 @@ import ./access
 import ./accounts
 import ./closures
 import ./database
+import ./guardians
 import ./mandates
 import ./progress
 import ./schools
@@ -27,6 +28,7 @@ fn add_routes(edit router: http.Router<Text>) {
   closures.add_routes(edit router)
   services.add_routes(edit router)
   students.add_routes(edit router)
+  guardians.add_routes(edit router)
   mandates.add_routes(edit router)
   sessions.add_routes(edit router)
   progress.add_routes(edit router)
