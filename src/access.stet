@@ -1,6 +1,7 @@
 // Who is calling, and which rows they may reach. A statement can only get a table from one of these
 // functions, and each takes the caller that it needs.
 
+import error
 import filters { Filter }
 import json { Json }
 import keys
@@ -8,7 +9,7 @@ import sql { Row }
 import time { Date }
 import server/auth
 import server/db_query { column }
-import server/http
+import server/http { SignedIn }
 import server/row_ids
 import server/tables
 import server/verbs { HasRole }
@@ -16,6 +17,7 @@ import server/verbs { HasRole }
 // ## Callers
 
 // The library knows a role by its rank, and lets a higher one do all that a lower one may.
+const parent_rank = 0
 const therapist_rank = 1
 const coordinator_rank = 2
 const admin_rank = 3
@@ -40,7 +42,25 @@ pub fn account_id<rank>(staff: HasRole<Text, rank>) -> Int {
   staff.caller.id.to_int() else panic("sign_in names the staff by their accounts' ids")
 }
 
+// A parent's id at sign-in begins with this, so that it's never taken for an account's.
+const parent_prefix: Str = "parent:"
+
+fn parent_id(caller: SignedIn<Text>) -> Int? {
+  if caller.role != parent_rank { return none }
+  caller.id.strip_prefix(parent_prefix)?.to_int() else panic("sign_in names parents by their ids")
+}
+
+pub check SignedInParent { pub id: Int }
+
+pub SignedInParent is verbs.Caller<Text> {
+  checks = ["parent"]
+  fn admit(take by: SignedIn<Text>, _given: (), edit _tx: verbs.NoDatabase) -> SignedInParent {
+    SignedInParent { id: parent_id(by) else fail error.forbidden("this is only for parents") }
+  }
+}
+
 data StaffToken is Row { id: Int, role: Role }
+data ParentToken is Row { parent_id: Int, expires_at: Moment }
 
 pub fn sign_in(request: http.SignInRequest, admin_token: keys.Key) -> auth.SignIn<Text> {
   proof = auth.verify_key("ADMIN_TOKEN", request.bearer(), admin_token) catch e {
@@ -52,8 +72,13 @@ pub fn sign_in(request: http.SignInRequest, admin_token: keys.Key) -> auth.SignI
   }
 
   auth.by_hash(request.bearer(), hash => {
-    owner = Accounts.whole().find_by_token<StaffToken>("token_hash", hash) else return :unknown
-    :found("{owner.id}", owner.role.rank)
+    if Accounts.whole().find_by_token<StaffToken>("token_hash", hash) is some(staff) {
+      return :found("{staff.id}", staff.role.rank)
+    }
+
+    token = ParentTokens.whole().find_by_token<ParentToken>("hash", hash) else return :unknown
+    if Clock.now() >= token.expires_at { return :unknown }
+    :found("{parent_prefix}{token.parent_id}", parent_rank)
   })
 }
 
@@ -138,6 +163,20 @@ Guardians is tables.Shared { name = "guardian" }
 pub fn parents(_: Coordinator) -> sql.Writable<Parents, sql.Everyone> { Parents.rows() }
 
 pub fn guardians(_: Coordinator) -> sql.Writable<Guardians, sql.Everyone> { Guardians.rows() }
+
+pub type ParentTokens {}
+ParentTokens is tables.Shared { name = "parent_token" }
+
+// These two take no caller, so package.stet lets only confirming.stet use them.
+pub fn all_parent_tokens() -> sql.Writable<ParentTokens, sql.Everyone> { ParentTokens.rows() }
+
+// Selects the id of the parent who has this address, if they're listed for any child.
+pub fn parent_on_file(email: Str) -> sql.Statement<Int> {
+  """
+    select id from {Parents.rows()}
+    where email = {email} and id in (select parent_id from {Guardians.rows()})
+    """
+}
 
 // ## Mandates
 

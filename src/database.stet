@@ -3,6 +3,8 @@
 import server/db
 import server/db_rules
 import server/idempotency_sql
+import server/jobs_sql
+import server/members_sql
 
 pub type Migrations {}
 
@@ -161,6 +163,18 @@ pub Migrations is db.Schema {
           student_id bigint not null references student,
           primary key (parent_id, student_id));
         create index guardian_by_student on guardian (student_id)
+        """,
+    ),
+    jobs_sql.create_calls_table,
+    members_sql.create_email_code_table,
+    db.step(
+      "create_parent_token",
+      """
+        create table parent_token (
+          hash bytea primary key,
+          parent_id bigint not null references parent,
+          expires_at timestamptz not null);
+        create index parent_token_by_parent on parent_token (parent_id)
         """,
     ),
   ]

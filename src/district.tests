@@ -2,7 +2,10 @@
 import json
 import keys { FakeKeys }
 import server/db { Schema }
-import server/scenarios { Reply, TestClient, as_user }
+import server/scenarios {
+  Reply, TestClient, anonymous, as_user, becomes_true, checkpoint, last_as_reply,
+  mail_relay_address,
+}
 import server/test_db
 import ./database
 import ./main as server
@@ -18,7 +21,16 @@ pub fn fake_keys() -> FakeKeys {
 pub fn with_server(scene: fn()) { with_server_in("UTC", scene) }
 
 pub fn with_server_in(time_zone: Str, scene: fn()) {
-  test_db.run(server.main, database.Migrations.steps, settings: ["TZ={time_zone}"], scene)
+  test_db.run(
+    server.main,
+    database.Migrations.steps,
+    settings: [
+      "TZ={time_zone}",
+      "SMTP={mail_relay_address("smtp")}",
+      "MAIL_FROM=ledger@example.org",
+    ],
+    scene,
+  )
 }
 
 pub fn with_token(name: Str, token: Str) -> TestClient {
@@ -104,4 +116,26 @@ pub fn enroll_with_mandate(name: Str) -> Int {
 
 pub fn link_parent(student_id: Int, email: Str) -> Reply {
   admin().post("/students/{student_id}/parents", json.object().put("email", email).finish())
+}
+
+pub fn ask_for_code(email: Str) -> Reply {
+  anonymous().post("/parents/code", json.object().put("email", email).finish())
+}
+
+pub fn mailed_code(email: Str) -> Text {
+  since = checkpoint()
+  expect ask_for_code(email).status() == 202
+  inbox = "MAIL {email.lower_ascii()}"
+  expect becomes_true(20s, () => not since.outgoing_calls(inbox).is_empty())
+  last_as_reply(since.outgoing_calls(inbox)).body.words().get(3) else panic("the mail has no code")
+}
+
+pub fn send_code(email: Str, code: Str) -> Reply {
+  anonymous().post("/parents/token", json.object().put("email", email).put("code", code).finish())
+}
+
+pub fn confirmed_parent(student_id: Int, name: Str) -> TestClient {
+  email = "{name}@example.com"
+  _ = link_parent(student_id, email)
+  with_token(name, send_code(email, mailed_code(email)).text_at("token"))
 }

@@ -4,6 +4,7 @@
 import cores
 import keys
 import settings
+import smtp
 import system
 import zone
 import server/config
@@ -12,6 +13,7 @@ import server/http
 import ./access
 import ./accounts
 import ./closures
+import ./confirming
 import ./database
 import ./guardians
 import ./mandates
@@ -29,6 +31,7 @@ fn add_routes(edit router: http.Router<Text>) {
   services.add_routes(edit router)
   students.add_routes(edit router)
   guardians.add_routes(edit router)
+  confirming.add_routes(edit router)
   mandates.add_routes(edit router)
   sessions.add_routes(edit router)
   progress.add_routes(edit router)
@@ -44,6 +47,9 @@ pub fn main() {
     fail config.invalid("ADMIN_TOKEN", "it's under 16 bytes, so it could be guessed")
   }
 
+  sender = settings.parsed("MAIL_FROM", smtp.Address.parse, "an email address")
+    else fail config.invalid("MAIL_FROM", "it isn't set")
+  _ = confirming.mail_relay()
   district_zone = zone.local(system.time_zone())
 
   // Check the settings first, since a migration can't be undone.
@@ -56,6 +62,7 @@ pub fn main() {
   opened.migrate<database.Migrations>()
 
   cores.each(config.core_count(port), _ => {
+    relay = confirming.mail_relay()
     with Db = opened, settings.Given = settings.give(district_zone) {
       http.serve(
         host,
@@ -63,7 +70,10 @@ pub fn main() {
         http_config,
         request => access.sign_in(request, admin_token),
         http.json_errors,
-        add_routes,
+        router => {
+          add_routes(edit router)
+          router.background(() => confirming.mail_codes(relay, sender))
+        },
       )
     }
   })
