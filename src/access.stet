@@ -59,6 +59,19 @@ pub SignedInParent is verbs.Caller<Text> {
   }
 }
 
+// One of the staff, who sees every child, or a parent, who sees their own.
+pub check Viewer { reach: Reach }
+
+type Reach = district | children_of(Int)
+
+pub Viewer is verbs.Caller<Text> {
+  checks = []
+  fn admit(take by: SignedIn<Text>, _given: (), edit _tx: verbs.NoDatabase) -> Viewer {
+    if parent_id(by) is some(id) { return Viewer { reach: :children_of(id) } }
+    Viewer { reach: :district }
+  }
+}
+
 data StaffToken is Row { id: Int, role: Role }
 data ParentToken is Row { parent_id: Int, expires_at: Moment }
 
@@ -139,8 +152,6 @@ pub Students is row_ids.Table {
   Key = Int
   fn column() -> row_ids.Column { Students.whole().ids_in("id") }
 }
-
-pub fn students(_: Therapist) -> sql.Rows<Students> { Students.rows().read_only() }
 
 pub fn students_to_change(_: Coordinator) -> sql.Writable<Students, sql.Everyone> {
   Students.rows()
@@ -223,6 +234,52 @@ pub fn all_sessions() -> sql.Rows<Sessions> { Sessions.rows().read_only() }
 // ## Progress
 // Each query here has a rule for the rows that its caller may see, which no filter can widen.
 
+fn Reach.rule(self) -> Filter {
+  match self {
+    :district => filters.everything()
+    :children_of(id) => filters.parse("guardians.parent_id = $me", parameters: [("me", :int(id))])
+  }
+}
+
+// Only a rule can follow this, from the column that has a row's student.
+fn to_guardians(student_column: Str) -> db_query.Relation {
+  db_query.relation("guardians", student_column, "guardians", "student_id").hidden()
+}
+
+fn query(reach: Reach, name: Str, filter: Filter, order: Str) -> db_query.Query {
+  from constants
+
+  db_query.build(name, filter, filters.parse_sort(order), wanted => match wanted {
+    "students" => students_table(reach.rule())
+    "weeks" => weeks_table(reach.rule())
+    "sessions" => sessions_table(reach.rule())
+    "guardians" => guardians_table()
+    else => panic("each table that a query or a relation names is listed here")
+  })
+}
+
+fn guardians_table() -> db_query.Table {
+  db_query.table(
+    Guardians.rows().read_only(),
+    fields: [column("parent_id", :int), column("student_id", :int)],
+    rule: filters.no_rows(),
+    key: ["parent_id", "student_id"],
+  )
+}
+
+pub fn visible_students(viewer: Viewer) -> db_query.Query {
+  query(viewer.reach, "students", filters.everything(), "id")
+}
+
+fn students_table(take rule: Filter) -> db_query.Table {
+  db_query.table(
+    Students.rows().read_only(),
+    fields: [column("id", :int), column("number", :text), column("name", :text)],
+    rule,
+    relations: [to_guardians("id")],
+  )
+}
+
 pub data WeekRow is Json, Row {
   week: Date,
   school_id: Int,
@@ -240,17 +297,14 @@ pub data WeekRow is Json, Row {
   shortfall: Int,
 }
 
-pub fn visible_weeks(_: Therapist, filter: Filter) -> db_query.Query {
-  weeks(filters.everything(), filter)
+const week_order: Str = "week,student_id,service"
+
+pub fn visible_weeks(viewer: Viewer, filter: Filter) -> db_query.Query {
+  query(viewer.reach, "weeks", filter, week_order)
 }
 
 pub fn district_weeks(_: Coordinator, filter: Filter) -> db_query.Query {
-  weeks(filters.everything(), filter)
-}
-
-fn weeks(rule: Filter, filter: Filter) -> db_query.Query {
-  order = filters.parse_sort("week,student_id,service")
-  db_query.build("weeks", filter, order, _ => weeks_table(rule))
+  query(:district, "weeks", filter, week_order)
 }
 
 fn weeks_table(take rule: Filter) -> db_query.Table {
@@ -281,6 +335,7 @@ fn weeks_table(take rule: Filter) -> db_query.Table {
     ],
     rule,
     key: ["week", "student_id", "service"],
+    relations: [to_guardians("student_id")],
   )
 }
 
@@ -298,9 +353,8 @@ pub data SessionRow is Row {
 
 pub SessionRow is Json { writes_null = true }
 
-pub fn visible_sessions(_: Therapist, filter: Filter) -> db_query.Query {
-  order = filters.parse_sort("week,id")
-  db_query.build("sessions", filter, order, _ => sessions_table(filters.everything()))
+pub fn visible_sessions(viewer: Viewer, filter: Filter) -> db_query.Query {
+  query(viewer.reach, "sessions", filter, "week,id")
 }
 
 fn sessions_table(take rule: Filter) -> db_query.Table {
@@ -325,5 +379,6 @@ fn sessions_table(take rule: Filter) -> db_query.Table {
       column("logged_by", :text),
     ],
     rule,
+    relations: [to_guardians("student_id")],
   )
 }

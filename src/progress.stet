@@ -3,7 +3,7 @@ import filters { Filter }
 import server/db { Page }
 import server/http
 import server/verbs { Verbs }
-import ./access { SessionRow, Therapist, WeekRow }
+import ./access { SessionRow, Viewer, WeekRow }
 import ./calendar { Day }
 import ./inputs { Paging, Service }
 import ./local_time
@@ -35,12 +35,12 @@ pub fn Search.and_also(self, take condition: Filter) -> Filter {
   :all_of(all)
 }
 
-fn list_weeks(viewer: Therapist, search: Search, paging: Paging) -> Page<WeekRow> {
+fn list_weeks(viewer: Viewer, search: Search, paging: Paging) -> Page<WeekRow> {
   has_begun = filters.compare("week", :at_most, :date(local_time.this_week()))
   access.visible_weeks(viewer, search.and_also(has_begun)).page<WeekRow>(paging.page())
 }
 
-fn list_sessions(viewer: Therapist, search: Search, paging: Paging) -> Page<SessionRow> {
+fn list_sessions(viewer: Viewer, search: Search, paging: Paging) -> Page<SessionRow> {
   filter = search.and_also(filters.everything())
   access.visible_sessions(viewer, filter).page<SessionRow>(paging.page())
 }

@@ -6,7 +6,7 @@ import server/db { Page, Tx }
 import server/http { Created }
 import server/row_ids { Id }
 import server/verbs { Verbs }
-import ./access { Coordinator, Students, Therapist }
+import ./access { Coordinator, Students, Viewer }
 import ./inputs { Name, Paging }
 
 pub fn add_routes(edit router: http.Router<Text>) {
@@ -19,8 +19,8 @@ pub fn add_routes(edit router: http.Router<Text>) {
 data Details is Json { number: Name, name: Name }
 data Student is Json, Row { id: Id<Students>, number: Text, name: Text }
 
-fn list_students(staff: Therapist, paging: Paging) -> Page<Student> {
-  db.page<Student>(access.students(staff), "id", paging.page())
+fn list_students(viewer: Viewer, paging: Paging) -> Page<Student> {
+  access.visible_students(viewer).page<Student>(paging.page())
 }
 
 fn add_student(coordinator: Coordinator, edit tx: Tx, new: Details) -> Created<Student> {

@@ -1,0 +1,84 @@
+import keys { KeyChecks }
+import server/access_test { Customer }
+import server/scenarios { anonymous }
+import ./district {
+  admin, close, confirmed_parent, enroll, enroll_with_mandate, fake_keys, hire, link_parent, listed,
+  log, mandate, open_school, with_server,
+}
+
+with scenarios, Keys, KeyChecks = fake_keys()
+
+test "a parent sees their own child's rows, and no filter or cursor shows another's" {
+  with_server(() => {
+    (ann, bo, elm) = (enroll("ann"), enroll("bo"), open_school("Elm"))
+    for student_id in [ann, bo] {
+      _ = mandate(student_id, elm, 60, last_week: "2027-02-08")
+      for date in ["2027-02-02", "2027-02-09"] { _ = log(admin(), student_id, date, 30) }
+    }
+
+    (pat, _) = (confirmed_parent(bo, "pat"), confirmed_parent(ann, "sam"))
+    _ = link_parent(bo, "another@example.com")
+
+    expect listed(pat.get("/students"), "name") == "bo"
+    for path in ["/weeks", "/sessions"] {
+      expect anonymous().get(path).status() == 401
+      expect listed(pat.get(path), "student_id") == "{bo} {bo}"
+      expect listed(pat.get("{path}?school_id={elm}&service=speech"), "student_id") == "{bo} {bo}"
+      expect pat.get("{path}?student_id={ann}").body == pat.get("{path}?student_id=99").body
+      expect listed(pat.get("{path}?student_id={ann}"), "student_id") == ""
+
+      cursor = admin().get("{path}?limit=1").text_at("next")
+      expect listed(pat.get("{path}?after={cursor}"), "student_id") == "{bo} {bo}"
+    }
+  })
+}
+
+test "a parent sees each child that they're listed for, until they're taken off" {
+  with_server(() => {
+    (ann, bo) = (enroll_with_mandate("ann"), enroll_with_mandate("bo"))
+    _ = log(admin(), ann, "2027-02-02", 30)
+    pat = confirmed_parent(ann, "pat")
+    id = link_parent(bo, "pat@example.com").int_at("id")
+    expect listed(pat.get("/weeks?to=2027-02-01"), "student_name") == "ann bo"
+
+    _ = admin().delete("/students/{ann}/parents/{id}")
+    expect listed(pat.get("/students"), "name") == "bo"
+    expect listed(pat.get("/weeks?to=2027-02-01"), "student_name") == "bo"
+    expect listed(pat.get("/sessions"), "id") == ""
+  })
+}
+
+fn set_up_family(name: Str) -> Customer {
+  (therapist, coordinator) = (hire("t-{name}", "therapist"), hire("c-{name}", "coordinator"))
+  (student_id, school_id) = (enroll(name), open_school(name))
+  _ = admin().put("/services/physical", "")
+  _ = mandate(student_id, school_id, 60)
+  _ = close(school_id, "2027-02-05")
+  _ = log(therapist, student_id, "2027-02-02", 30)
+  _ = log(therapist, student_id, "2027-02-09", 10, makeup_for: "2027-02-01")
+
+  parent = confirmed_parent(student_id, name)
+  for path in ["/weeks", "/sessions"] {
+    _ = parent.get("{path}?after={parent.get("{path}?limit=1").text_at("next")}")
+  }
+
+  Customer {
+    people: [parent],
+    staff: [admin(), coordinator, therapist],
+    staff_only: [
+      "/accounts/*", "/schools/*", "/services/*", "/shortfalls", "/shortfalls.csv",
+      "POST /students", "/students/:id", "/students/:student_id/*", "POST /sessions",
+      "/sessions/:id",
+    ],
+    refused: [
+      (therapist, "POST PUT DELETE /* except /sessions/* /parents/*"),
+      (coordinator, "/accounts/*"),
+    ],
+  }
+}
+
+// This finds each route by itself, including any that are added later.
+test "each route keeps families apart" {
+  set_time_limit(5m)
+  access_test.run(with_server, set_up_family)
+}
