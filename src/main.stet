@@ -9,6 +9,7 @@ import system
 import zone
 import server/config
 import server/db { Db }
+import server/email_codes
 import server/http
 import ./access
 import ./accounts
@@ -23,6 +24,13 @@ import ./services
 import ./sessions
 import ./shortfalls
 import ./students
+
+// A parent's token is only made once a code for that same address has been accepted.
+claim before confirming.issue_token(_, address) inside confirming.confirm {
+  email_codes.use_up(email: address) returned _
+}
+
+claim never uses access.all_parent_tokens except [confirming.issue_token, confirming.sign_out]
 
 fn add_routes(edit router: http.Router<Text>) {
   accounts.add_routes(edit router)
