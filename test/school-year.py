@@ -1,0 +1,119 @@
+#!/usr/bin/env python3
+"""Runs a school year through the built program, on a real Postgres, with callers in parallel."""
+import csv
+import datetime
+import io
+import json
+import os
+import re
+import subprocess
+import time
+import urllib.error
+import urllib.request
+from concurrent.futures import ThreadPoolExecutor
+
+STUDENTS = int(os.environ.get("STUDENTS", "200"))
+WEEKS = 40
+ADMIN = "the-admin-token-of-this-script"
+FIRST_WEEK = datetime.date(2020, 8, 31)
+
+
+def day(week, offset=0):
+    return str(FIRST_WEEK + datetime.timedelta(weeks=week, days=offset))
+
+
+def call(method, path, body=None, token=ADMIN):
+    headers = {"content-type": "application/json"}
+    if token:
+        headers["authorization"] = f"Bearer {token}"
+    data = None if body is None else json.dumps(body).encode()
+    request = urllib.request.Request(os.environ["URL"] + path, data, headers, method=method)
+    with urllib.request.urlopen(request, timeout=130) as reply:
+        text = reply.read().decode("utf-8-sig")
+        return json.loads(text) if reply.headers.get_content_subtype() == "json" else text
+
+
+def eventually(attempt):
+    deadline = time.monotonic() + 60
+    while True:
+        try:
+            return attempt()
+        except (OSError, LookupError):
+            if time.monotonic() > deadline:
+                raise
+            time.sleep(0.1)
+
+
+def timed(name, step):
+    began = time.monotonic()
+    result = step()
+    print(f"{name}: {time.monotonic() - began:.2f} s", flush=True)
+    return result
+
+
+def in_parallel(step, items):
+    with ThreadPoolExecutor(8) as pool:
+        return list(pool.map(step, items))
+
+
+def set_mandate(student, school, service, minutes, weeks):
+    call("POST", f"/students/{student}/mandates", {
+        "service": service, "school_id": school, "weekly_minutes": minutes,
+        "first_week": day(0), "last_week": day(weeks - 1)})
+
+
+def enroll(school, number):
+    student = call("POST", "/students", {"number": f"{number:07}", "name": f"Child {number}"})["id"]
+    set_mandate(student, school, "speech", 32, WEEKS)
+    return student
+
+
+def give_therapy(student):
+    session = {"student_id": student, "service": "speech"}
+    call("POST", "/sessions", session | {"date": day(0, 1), "minutes": 20})
+    call("POST", "/sessions", session | {"date": day(2), "minutes": 45, "makeup_for": day(1)})
+
+
+def report(query):
+    text = timed(f"report of {query}", lambda: call("GET", f"/shortfalls.csv?{query}"))
+    return list(csv.DictReader(io.StringIO(text)))
+
+
+def mailed_code():
+    with open("server.log") as log:
+        return re.findall(r"Your code is ([\w-]+)", log.read())[-1]
+
+
+def run():
+    eventually(lambda: call("GET", "/healthz"))
+    school = call("POST", "/schools", {"name": "Elm"})["id"]
+    students = timed("mandates", lambda: in_parallel(lambda n: enroll(school, n), range(STUDENTS)))
+    timed("sessions", lambda: in_parallel(give_therapy, students))
+    timed("closure", lambda: call("PUT", f"/schools/{school}/closures/{day(0, 4)}"))
+
+    # The first week needs 26 minutes and got 20, the second was made up, and the rest got none.
+    rows = report("service=speech")
+    assert len(rows) == STUDENTS * (WEEKS - 1), len(rows)
+    assert sum(int(row["shortfall"]) for row in rows) == STUDENTS * (6 + 32 * (WEEKS - 2))
+
+    # This is the longest and largest mandate that's allowed.
+    timed("ten years", lambda: set_mandate(students[0], school, "occupational", 10_080, 522))
+    assert [row["shortfall"] for row in report(f"service=occupational&to={day(1)}")] == ["8064", "10080"]
+
+    address = {"email": "pat@example.com"}
+    call("POST", f"/students/{students[-1]}/parents", address)
+    call("POST", "/parents/code", address, token=None)
+    confirmation = address | {"code": eventually(mailed_code)}
+    token = call("POST", "/parents/token", confirmation, token=None)["token"]
+    weeks = timed("a parent's weeks", lambda: call("GET", "/weeks", token=token))["items"]
+    assert [week["student_id"] for week in weeks] == [students[-1]] * WEEKS
+
+
+settings = {"ADMIN_TOKEN": ADMIN, "SMTP": "log", "MAIL_FROM": "ledger@example.org"}
+with open("server.log", "w") as log:
+    server = subprocess.Popen([os.environ["PROGRAM"]], env=os.environ | settings, stdout=log, stderr=log)
+try:
+    run()
+finally:
+    server.terminate()
+    server.wait()
