@@ -1,5 +1,6 @@
 import keys { KeyChecks }
 import server/access_test { Customer }
+import server/request_search
 import server/scenarios { anonymous }
 import ./district {
   admin, close, confirmed_parent, enroll, enroll_with_mandate, fake_keys, hire, link_parent, listed,
@@ -81,4 +82,9 @@ fn set_up_family(name: Str) -> Customer {
 test "each route keeps families apart" {
   set_time_limit(5m)
   access_test.run(with_server, set_up_family)
+}
+
+test "no generated request breaks a rule of the ledger or gets a 500" (seed: request_search.Seed) {
+  set_time_limit(5m)
+  request_search.run(with_server, seed, set_up_family, requests: 300)
 }
