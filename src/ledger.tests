@@ -119,8 +119,10 @@ test "the ledger agrees with a plain model after every action" (actions: Actions
   with_server(() => {
     (students, schools) = ([enroll("ann"), enroll("bo")], [open_school("Elm"), open_school("Oak")])
     var model = Model {}
-    for student in 0..2 {
-      model.act(:plan(Plan { student, school: 0, weekly: 61, first: 0 }), students, schools)
+
+    // One child's weeks are filled by almost any session, and the other's take several.
+    for (student, owed) in [(0, 2), (1, 61)] {
+      model.act(:plan(Plan { student, school: 0, weekly: owed, first: 0 }), students, schools)
     }
 
     for action in actions {
