@@ -18,3 +18,28 @@
 4. No missing minute is hidden: a week that got less than it required is in the state report, even
    if nobody logged anything in it.
 5. A parent sees nothing until they have confirmed their address, and never another child's rows.
+
+## Other rules
+- A week runs from Monday to Sunday, and its school days are Monday to Friday.
+- A week is shown once it has begun, and is a shortfall only once it has ended.
+- `from` and `to` stand for the whole weeks that they fall in. A makeup is listed under the week that
+  it names.
+- A mandate names the school whose closures apply, so a transfer is a new mandate. It covers at most
+  ten years.
+- A later mandate replaces an earlier one for the weeks that they share, even past ones, and both
+  stay on record. One of 0 minutes ends a service.
+- A closure is a whole weekday at one school.
+- A session has 1 to 1,440 minutes and can't be in the future. It's refused if no mandate covers the
+  week that it would count toward.
+- A session on a closed day or a weekend counts. Extra minutes don't carry over to another week.
+- A makeup has to name a week that's before its own and is still short. It may be given after the
+  mandate has ended.
+- A makeup is refused as a duplicate if another has the same student, service, date, minutes and
+  week. Two identical ordinary sessions both count.
+- A therapist removes only their own sessions, and a coordinator anyone's. A removed session isn't
+  kept.
+- A code is only mailed to an address that a coordinator has listed for a child, though every address
+  gets the same reply. It works once, within an hour. Addresses are ASCII, and case doesn't matter.
+- A parent's token lasts 30 days, and signing out ends all of theirs. A staff token lasts until it's
+  replaced or revoked.
+- In the CSV, a cell that a spreadsheet would run as a formula gets a `'` before it.

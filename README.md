@@ -1,4 +1,92 @@
 # Therapy Minutes Ledger
 
 An HTTP service on Postgres that compares the therapy minutes that each child got with the weekly
-mandate in their plan.
+mandate in their plan. Therapists log sessions and makeups, coordinators download the shortfalls for
+the state report, and parents confirm their email address to see their own child's weeks.
+
+## Running it
+`stet build` writes the program to tmp/main. It needs Postgres 14 or later, and makes its own tables.
+
+| Setting | What it is |
+|-|-|
+| `DATABASE_URL` | The Postgres database |
+| `ADMIN_TOKEN` | The admin's bearer token, of at least 16 bytes |
+| `SMTP`, `SMTP_LOGIN` | The mail relay as HOST:PORT, and user:password@HOST if it needs a login. `SMTP=log` prints mail instead |
+| `MAIL_FROM` | The address that codes come from |
+| `TZ` | The district's time zone, which decides when a week ends. It's the machine's by default |
+| `HOST`, `PORT`, `HOSTS` | Where it listens (127.0.0.1:8080), and the names that it answers to |
+
+To try it on a development database:
+
+    export ADMIN_TOKEN=$(openssl rand -hex 16)
+    SMTP=log MAIL_FROM=ledger@example.org kit/bin/with-database tmp/main &
+
+Once it's ready:
+
+    api() { path=$1; shift; curl -s "127.0.0.1:8080$path" -H "Authorization: Bearer $ADMIN_TOKEN" "$@"; }
+    api /schools --json '{"name":"Elm"}'
+    api /students --json '{"number":"1001","name":"Ann Lee"}'
+    api /students/1/mandates --json '{"service":"speech","school_id":1,"weekly_minutes":60,"first_week":"2026-09-07","last_week":"2026-09-14"}'
+    api /schools/1/closures/2026-09-07 -X PUT
+    api /sessions --json '{"student_id":1,"service":"speech","date":"2026-09-08","minutes":30}'
+    api /sessions --json '{"student_id":1,"service":"speech","date":"2026-09-15","minutes":10,"makeup_for":"2026-09-07"}'
+    api '/shortfalls.csv?school_id=1&service=speech'
+    api /students/1/parents --json '{"email":"pat@example.com"}'
+    curl -s 127.0.0.1:8080/parents/code --json '{"email":"pat@example.com"}'
+
+The report has the first week 8 minutes short of 48, and the second 60 short. The parent's code is in
+the log. With it in `CODE`:
+
+    token=$(curl -s 127.0.0.1:8080/parents/token --json '{"email":"pat@example.com","code":"'$CODE'"}' | jq -r .token)
+    curl -s 127.0.0.1:8080/weeks -H "Authorization: Bearer $token"
+
+## Routes
+The admin may do all that a coordinator may, and a coordinator all that a therapist may. A week is
+named by its Monday.
+
+| Who | Route | Body or purpose |
+|-|-|-|
+| Anyone | `POST /parents/code` | `email`. Mails a code |
+| Anyone | `POST /parents/token` | `email`, `code`. Returns a bearer `token` |
+| Parent | `DELETE /parents/token` | Signs out |
+| Parent or staff | `GET /students`, `/weeks`, `/sessions` | A parent gets only their own children's |
+| Therapist | `POST /sessions` | `student_id`, `service`, `date`, `minutes`, and for a makeup, the week `makeup_for` |
+| Therapist | `DELETE /sessions/:id` | Removes a mistaken entry |
+| Therapist | `GET /schools`, `/schools/:id/closures`, `/services`, `/students/:id/mandates` | |
+| Coordinator | `GET /shortfalls`, `/shortfalls.csv` | The weeks that ended short |
+| Coordinator | `POST /schools` | `name` |
+| Coordinator | `PUT`, `DELETE /schools/:id/closures/:day` | Closes a school for a day, or takes that back |
+| Coordinator | `PUT /services/:name` | Adds a therapy besides `speech` and `occupational` |
+| Coordinator | `POST /students`, `PUT /students/:id` | `number`, `name` |
+| Coordinator | `POST /students/:id/mandates` | `service`, `school_id`, `weekly_minutes`, `first_week`, `last_week` |
+| Coordinator | `GET`, `POST /students/:id/parents` | `email` |
+| Coordinator | `DELETE /students/:id/parents/:parent_id` | Ends that parent's access to the child |
+| Admin | `GET`, `POST /accounts` | `name`, and a `role` of `therapist` or `coordinator` |
+| Admin | `POST`, `DELETE /accounts/:id/token` | Issues or revokes the account's token |
+
+Weeks, sessions and shortfalls are filtered by `student_id`, `school_id`, `service`, `from` and `to`.
+A list has up to 200 `items`, and its `next` is the following page's `after`. Send a write with an
+`idempotency-key` header to make it safe to retry. `GET /healthz` is a readiness check.
+
+## What's proved, checked and tested
+**Proved,** of the calculation of one week from its mandate, closures and sessions:
+- The week requires the mandate times its open school days, divided by five and rounded up.
+- Its makeups, even together, never credit more than it was short, and its shortfall is exactly what
+  is still missing.
+- A session changes only one week. An ordinary one adds all of its minutes to its own week's
+  delivered minutes. A makeup adds to the named week's credit, up to the shortfall.
+
+It's also proved that a parent's token is only made after the library has accepted a code for the
+same address. That codes are right, expire and work once is only tested.
+
+**Checked by the database on every write:** each stored week follows those formulas and agrees with
+the stored closures and sessions, and each session belongs to exactly one stored week.
+
+**Only tested:**
+- A parent never gets another child's rows. One test tries every route as each of two families.
+- Each week of a mandate is in the ledger, and the report has just those that ended short. These are
+  compared with a plain model on generated histories, with restarts.
+- Roles, filters, the CSV's format, retries and simultaneous writes.
+
+By hand, a report of 585,000 rows for 15,000 children took under two seconds, and the server about
+80 MB. A report is built in memory, so download a much larger one a school or a year at a time.

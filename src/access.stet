@@ -1,5 +1,5 @@
 // Who is calling, and which rows they may reach. A statement can only get a table from one of these
-// functions, and each takes the caller that it needs.
+// functions. Each takes the caller that it needs, or else package.stet limits who may use it.
 
 import error
 import filters { Filter }

@@ -57,7 +57,7 @@ pub fn main() {
 
   sender = settings.parsed("MAIL_FROM", smtp.Address.parse, "an email address")
     else fail config.invalid("MAIL_FROM", "it isn't set")
-  _ = confirming.mail_relay()
+  _ = confirming.mail_relay()  // Each core makes its own, so this only checks the settings.
   district_zone = zone.local(system.time_zone())
 
   // Check the settings first, since a migration can't be undone.
