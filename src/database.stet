@@ -177,5 +177,14 @@ pub Migrations is db.Schema {
         create index parent_token_by_parent on parent_token (parent_id)
         """,
     ),
+    // With makeups_add_up and credit_is_capped, this leaves a week's credit only one value.
+    db.step(
+      "limit_uncredited",
+      """
+        alter table ledger add constraint uncredited_is_the_excess
+          check (uncredited = 0 or (uncredited > 0 and shortfall = 0)) not valid
+        """,
+    ),
+    db.step("check_uncredited", "alter table ledger validate constraint uncredited_is_the_excess"),
   ]
 }

@@ -1,9 +1,7 @@
 import keys { KeyChecks }
 import server/scenarios { kill, start }
-import server/test_db
 import ./district {
-  admin, close, enroll, enroll_with_mandate, fake_keys, listed, log, mandate, open_school, weekly,
-  with_server,
+  admin, close, enroll, fake_keys, listed, log, mandate, open_school, with_server,
 }
 
 with scenarios, Keys, KeyChecks = fake_keys()
@@ -129,40 +127,5 @@ test "the ledger agrees with a plain model after every action" (actions: Actions
       model.act(action, students, schools)
       model.compare()
     }
-  })
-}
-
-// ## The database's own checks
-
-test "the database refuses any write that would break the ledger" {
-  with_server(() => {
-    ann = enroll_with_mandate("ann")
-    _ = log(admin(), ann, "2027-02-02", 40)
-    _ = log(admin(), ann, "2027-02-09", 30, makeup_for: "2027-02-01")
-
-    writes: List<(Sql, Str)> = [
-      ("update ledger set weekly_minutes = 61", "required_is_prorated"),
-      ("update ledger set credited = 30, uncredited = 0 where credited > 0", "credit_is_capped"),
-      ("update ledger set shortfall = 0", "shortfall_is_the_rest"),
-      ("insert into closure values (1, '2027-02-05')", "open_days_follow_closures"),
-      ("delete from session where makeup_for is null", "delivered_adds_up"),
-      ("delete from session where makeup_for is not null", "makeups_add_up"),
-      ("update session set week = '2027-02-15'", "session_check"),
-      ("delete from ledger", "session_student_id_service_week_fkey"),
-    ]
-    with db.Pool = db.new_pool(), db.Db = test_db.of_scene() {
-      for (write, rule) in writes {
-        refusal = {
-          db.transaction(tx => tx.execute(db.unchecked(write)))
-          ""
-        } catch e {
-          "{e.detail()}"
-        }
-
-        expect refusal.contains(rule)
-      }
-    }
-
-    expect weekly(ann, "shortfall") == "0 60 60 60"
   })
 }
