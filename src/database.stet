@@ -186,5 +186,40 @@ pub Migrations is db.Schema {
         """,
     ),
     db.step("check_uncredited", "alter table ledger validate constraint uncredited_is_the_excess"),
+    db.step(
+      "limit_mandates",
+      """
+        alter table mandate
+          add constraint mandate_has_whole_weeks
+            check (extract(isodow from first_week) = 1 and extract(isodow from last_week) = 1),
+          add constraint mandate_fits_in_a_week check (weekly_minutes between 0 and 10080)
+        """,
+    ),
+    // A week that no mandate covers gives null, which breaks the rule too.
+    db_rules.always(
+      "week_follows_latest_mandate",
+      "ledger",
+      """
+        (
+          select school_id = ledger.school_id and weekly_minutes = ledger.weekly_minutes
+          from mandate
+          where student_id = ledger.student_id and service = ledger.service
+            and ledger.week between first_week and last_week
+          order by id desc limit 1)
+        """,
+    ),
+    db_rules.always(
+      "mandate_has_every_week",
+      "mandate",
+      """
+        (last_week - first_week) / 7 + 1 = (
+          select count(*) from ledger
+          where student_id = mandate.student_id and service = mandate.service
+            and week between mandate.first_week and mandate.last_week)
+        """,
+    ),
+    // Otherwise a shortfall could be hidden by rewriting a mandate along with its weeks.
+    db_rules.on_update("mandate_is_never_changed", "mandate", "false"),
+    db_rules.on_delete("mandate_is_never_deleted", "mandate", "false"),
   ]
 }

@@ -1,9 +1,12 @@
 // No route should ever break one of the database's own checks, so these send it plain statements.
 import keys { KeyChecks }
 import sql
-import server/scenarios
+import server/scenarios { anonymous, becomes_true, checkpoint, start }
 import server/test_db
-import ./district { admin, enroll_with_mandate, fake_keys, log, weekly, with_server }
+import ./district {
+  admin, enroll, enroll_with_mandate, fake_keys, log, mandate, open_school, weekly,
+  with_old_database, with_server,
+}
 
 with scenarios, Keys, KeyChecks = fake_keys()
 
@@ -54,5 +57,108 @@ test "the database refuses a credit that no makeup gave, and one that's held bac
       "update ledger set credited = 29, uncredited = 1, shortfall = 31 where credited = 30"
     expect refusal([held_back]).contains("uncredited_is_the_excess")
     expect weekly(ann, "shortfall") == "30 60 60 60"
+  })
+}
+
+test "the database refuses a week that doesn't have its latest mandate's minutes and school" {
+  with_server(() => {
+    (ann, elm, oak) = (enroll("ann"), open_school("Elm"), open_school("Oak"))
+    _ = mandate(ann, elm, 30)
+    _ = mandate(ann, oak, 60, first_week: "2027-02-08", last_week: "2027-02-15")
+
+    writes: List<Sql> = [
+      "update ledger set weekly_minutes = 0, required = 0, shortfall = 0",
+      "update ledger set school_id = 1",
+      // These are the terms of the mandate that was replaced.
+      "update ledger set school_id = 1, weekly_minutes = 30, required = 30, shortfall = 30",
+      // No mandate covers these.
+      "insert into ledger values (1, 'speech', '2027-03-01', 1, 30, 5, 30, 0, 0, 0, 30)",
+      "insert into ledger values (1, 'occupational', '2027-02-01', 1, 30, 5, 30, 0, 0, 0, 30)",
+      // Its weeks are left as they were.
+      "insert into mandate values (3, 1, 'speech', 1, 90, '2027-02-22', '2027-02-22', 1)",
+    ]
+    for write in writes {
+      expect refusal([write]).contains("week_follows_latest_mandate")
+    }
+
+    expect weekly(ann, "shortfall") == "30 60 60 30"
+  })
+}
+
+test "the database refuses to lose a week of a mandate, or to rewrite the mandate" {
+  with_server(() => {
+    ann = enroll_with_mandate("ann")
+    expect_refused([
+      ("delete from ledger", "mandate_has_every_week"),
+      ("delete from ledger where week = '2027-02-08'", "mandate_has_every_week"),
+      (
+        "insert into mandate values (2, 1, 'speech', 1, 60, '2027-02-22', '2027-03-01', 1)",
+        "mandate_has_every_week",
+      ),
+      (
+        "insert into mandate values (2, 1, 'speech', 1, 60, '2027-02-02', '2027-02-08', 1)",
+        "mandate_has_whole_weeks",
+      ),
+      (
+        "insert into mandate values (2, 1, 'speech', 1, -1, '2027-02-01', '2027-02-01', 1)",
+        "mandate_fits_in_a_week",
+      ),
+    ])
+
+    // This refusal doesn't name a rule.
+    expect refusal(["truncate ledger cascade"]) != ""
+
+    // Each pair leaves the two tables in agreement.
+    expect refusal(["delete from ledger", "delete from mandate"])
+      .contains("mandate_is_never_deleted")
+    expect refusal([
+      "update mandate set weekly_minutes = 0",
+      "update ledger set weekly_minutes = 0, required = 0, shortfall = 0",
+    ]).contains("mandate_is_never_changed")
+    expect weekly(ann, "shortfall") == "60 60 60 60"
+  })
+}
+
+// ## Upgrading
+
+// The first release had this many, and none that tied the ledger to the mandates.
+const first_release_steps = 20
+
+const first_release_rows: List<Sql> = [
+  "insert into school values (1, 'Elm')",
+  "insert into student values (1, '1001', 'Ann')",
+  """
+    insert into mandate values
+      (1, 1, 'speech', 1, 60, '2027-02-01', '2027-02-08', 1),
+      (2, 1, 'speech', 1, 30, '2027-02-08', '2027-02-08', 1)
+    """,
+  """
+    insert into ledger values
+      (1, 'speech', '2027-02-01', 1, 60, 5, 60, 0, 0, 0, 60),
+      (1, 'speech', '2027-02-08', 1, 30, 5, 30, 0, 0, 0, 30)
+    """,
+]
+
+test "a sound ledger from the first release is served as it was" {
+  with_old_database(first_release_steps, first_release_rows, () => {
+    start([])
+    expect becomes_true(20s, () => anonymous().get("/healthz").end is :status(200))
+    expect weekly(1, "shortfall") == "60 30"
+    expect refusal(["delete from ledger"]).contains("mandate_has_every_week")
+  })
+}
+
+test "the server won't start on a ledger in which a shortfall has already been hidden" {
+  damages: List<(Sql, Str)> = [
+    ("update ledger set credited = required, uncredited = -required, shortfall = 0", "uncredited"),
+    ("update ledger set weekly_minutes = 0, required = 0, shortfall = 0", "latest_mandate"),
+    ("delete from ledger", "mandate_has_every_week"),
+  ]
+  (damage, rule) = each(damages)
+  with_old_database(first_release_steps, first_release_rows + [damage], () => {
+    since = checkpoint()
+    start([])
+    expect becomes_true(20s, () => since.exit_codes() == [2])
+    expect since.log_lines().any(line => line.contains(rule))
   })
 }

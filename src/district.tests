@@ -1,6 +1,7 @@
 // The steps that the scenes share, each of which calls the real server.
 import json
 import keys { FakeKeys }
+import sql
 import server/db { Schema }
 import server/scenarios {
   Reply, TestClient, anonymous, as_user, becomes_true, checkpoint, last_as_reply,
@@ -21,16 +22,25 @@ pub fn fake_keys() -> FakeKeys {
 pub fn with_server(scene: fn()) { with_server_in("UTC", scene) }
 
 pub fn with_server_in(time_zone: Str, scene: fn()) {
+  given = settings_for(time_zone)
+  test_db.run(server.main, database.Migrations.steps, settings: given.map(it => it[..]), scene)
+}
+
+// The database has had only the first `steps` migrations, and the scene starts the server itself.
+pub fn with_old_database(steps: Size, inserts: [Sql], scene: fn()) {
+  given = settings_for("UTC")
   test_db.run(
     server.main,
-    database.Migrations.steps,
-    settings: [
-      "TZ={time_zone}",
-      "SMTP={mail_relay_address("smtp")}",
-      "MAIL_FROM=ledger@example.org",
-    ],
+    database.Migrations.steps[..steps],
+    autostart: false,
+    settings: given.map(it => it[..]),
+    inserts: inserts,
     scene,
   )
+}
+
+fn settings_for(time_zone: Str) -> List<Text> {
+  ["TZ={time_zone}", "SMTP={mail_relay_address("smtp")}", "MAIL_FROM=ledger@example.org"]
 }
 
 pub fn with_token(name: Str, token: Str) -> TestClient {

@@ -1,7 +1,8 @@
 import keys { KeyChecks }
+import tasks
 import server/scenarios
 import server/test_db
-import ./district { admin, enroll, fake_keys, mandate, open_school, with_server }
+import ./district { admin, enroll, fake_keys, mandate, open_school, weekly, with_server }
 
 with scenarios, Keys, KeyChecks = fake_keys()
 
@@ -39,5 +40,19 @@ test "a mandate covers whole weeks, of a student, a school and a service that ex
 
     expect mandate(ann, elm, 60, last_week: "2037-01-26").status() == 201
     expect stored_weeks().size == max_weeks
+  })
+}
+
+test "when mandates race, the one that's last on record sets the weeks" {
+  set_time_limit(120s)
+  with_server(() => {
+    (ann, elm) = (enroll("ann"), open_school("Elm"))
+    statuses = simulate(only: [], () => {
+      tasks.map_index(3, at => mandate(ann, elm, 10 + at, last_week: "2027-02-08").status())
+    })
+
+    expect statuses == [201, 201, 201]
+    latest = admin().get("/students/{ann}/mandates").int_at("items.2.weekly_minutes")
+    expect weekly(ann, "required") == "{latest} {latest}"
   })
 }
