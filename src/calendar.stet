@@ -21,6 +21,13 @@ pub fn week_of(day: Day) -> Week {
 
 // Returns each week from `first` to `last`, including both.
 pub fn weeks(first: Week, last: Week) -> List<Week> {
+  claim every week: Week {
+    result.has(week) == (first.day_number() <= week.day_number() <= last.day_number())
+  }
+
+  // They're in order, with none twice.
+  claim every at in 1..result.size { result[at - 1].day_number() < result[at].day_number() }
+
   first.through(last).filter_map(date => Week.of(date))
 }
 

@@ -23,3 +23,8 @@ test "a range of weeks has both of its ends" {
   expect weeks(on("2027-02-22"), on("2027-03-08"))
     == [on("2027-02-22"), on("2027-03-01"), on("2027-03-08")]
 }
+
+test "a range of weeks may be backward, or end in the last week there is" {
+  expect weeks(on("2027-02-08"), on("2027-02-01")).is_empty()
+  expect weeks(on("9999-12-20"), on("9999-12-27")) == [on("9999-12-20"), on("9999-12-27")]
+}
