@@ -35,6 +35,11 @@ pub table Role | rank: Int {
 pub Role is Json
 pub Role is Row
 
+// A therapist's rank opens every child's rows, so a new role can't have it until it's named here.
+claim every role: Role {
+  (role.rank >= therapist_rank) == (role is :therapist | :coordinator) and role.rank != parent_rank
+}
+
 // A migration adds this account. Its token is a setting, and is never stored.
 const admin_id = 1
 
@@ -45,9 +50,20 @@ pub fn account_id<rank>(staff: HasRole<Text, rank>) -> Int {
 // A parent's id at sign-in begins with this, so that it's never taken for an account's.
 const parent_prefix: Str = "parent:"
 
-fn parent_id(caller: SignedIn<Text>) -> Int? {
-  if caller.role != parent_rank { return none }
-  caller.id.strip_prefix(parent_prefix)?.to_int() else panic("sign_in names parents by their ids")
+// Whose rows a caller may see.
+type Reach = district | children_of(Int)
+
+// Returns none for a rank that isn't listed here, so a new one sees nobody until that's decided.
+fn reach_of(rank: Int, id: Str) -> Reach? {
+  claim (result == some(:district))
+    == (rank == therapist_rank or rank == coordinator_rank or rank == admin_rank)
+  claim if result is some(:children_of(_)) { rank == parent_rank }
+
+  if rank == therapist_rank or rank == coordinator_rank or rank == admin_rank { return :district }
+  if rank != parent_rank { return none }
+  :children_of(
+    id.strip_prefix(parent_prefix)?.to_int() else panic("sign_in names parents by their ids")
+  )
 }
 
 pub check SignedInParent { pub id: Int }
@@ -55,25 +71,38 @@ pub check SignedInParent { pub id: Int }
 pub SignedInParent is verbs.Caller<Text> {
   checks = ["parent"]
   fn admit(take by: SignedIn<Text>, _given: (), edit _tx: verbs.NoDatabase) -> SignedInParent {
-    SignedInParent { id: parent_id(by) else fail error.forbidden("this is only for parents") }
+    if reach_of(by.role, by.id) is some(:children_of(id)) { return SignedInParent { id } }
+    fail error.forbidden("this is only for parents")
   }
 }
 
 // One of the staff, who sees every child, or a parent, who sees their own.
-pub check Viewer { reach: Reach }
-
-type Reach = district | children_of(Int)
+pub check Viewer { caller: SignedIn<Text> }
 
 pub Viewer is verbs.Caller<Text> {
-  checks = []
+  checks = ["parent or staff"]
   fn admit(take by: SignedIn<Text>, _given: (), edit _tx: verbs.NoDatabase) -> Viewer {
-    if parent_id(by) is some(id) { return Viewer { reach: :children_of(id) } }
-    Viewer { reach: :district }
+    _ = required_reach(by)
+    Viewer { caller: by }
   }
+}
+
+fn required_reach(caller: SignedIn<Text>) -> Reach {
+  reach_of(caller.role, caller.id) else fail error.forbidden("this role may see no child")
 }
 
 data StaffToken is Row { id: Int, role: Role }
 data ParentToken is Row { parent_id: Int, expires_at: Moment }
+
+fn ParentToken.holder(self, now: Moment) -> auth.LookupResult<Text> {
+  claim (result is :found(_, _)) == (now < @expires_at)
+
+  // It's never taken for another parent's token, or for the staff's.
+  claim if result is :found(id, rank) { reach_of(rank, id) == some(:children_of(@parent_id)) }
+
+  if now >= @expires_at { return :unknown }
+  :found("{parent_prefix}{@parent_id}", parent_rank)
+}
 
 pub fn sign_in(request: http.SignInRequest, admin_token: keys.Key) -> auth.SignIn<Text> {
   proof = auth.verify_key("ADMIN_TOKEN", request.bearer(), admin_token) catch e {
@@ -90,8 +119,7 @@ pub fn sign_in(request: http.SignInRequest, admin_token: keys.Key) -> auth.SignI
     }
 
     token = ParentTokens.whole().find_by_token<ParentToken>("hash", hash) else return :unknown
-    if Clock.now() >= token.expires_at { return :unknown }
-    :found("{parent_prefix}{token.parent_id}", parent_rank)
+    token.holder(Clock.now())
   })
 }
 
@@ -246,9 +274,10 @@ fn to_guardians(student_column: Str) -> db_query.Relation {
   db_query.relation("guardians", student_column, "guardians", "student_id").hidden()
 }
 
-fn query(reach: Reach, name: Str, filter: Filter, order: Str) -> db_query.Query {
+fn query(caller: SignedIn<Text>, name: Str, filter: Filter, order: Str) -> db_query.Query {
   from constants
 
+  reach = required_reach(caller)
   db_query.build(name, filter, filters.parse_sort(order), wanted => match wanted {
     "students" => students_table(reach.rule())
     "weeks" => weeks_table(reach.rule())
@@ -268,7 +297,7 @@ fn guardians_table() -> db_query.Table {
 }
 
 pub fn visible_students(viewer: Viewer) -> db_query.Query {
-  query(viewer.reach, "students", filters.everything(), "id")
+  query(viewer.caller, "students", filters.everything(), "id")
 }
 
 fn students_table(take rule: Filter) -> db_query.Table {
@@ -300,11 +329,11 @@ pub data WeekRow is Json, Row {
 const week_order: Str = "week,student_id,service"
 
 pub fn visible_weeks(viewer: Viewer, filter: Filter) -> db_query.Query {
-  query(viewer.reach, "weeks", filter, week_order)
+  query(viewer.caller, "weeks", filter, week_order)
 }
 
-pub fn district_weeks(_: Coordinator, filter: Filter) -> db_query.Query {
-  query(:district, "weeks", filter, week_order)
+pub fn district_weeks(coordinator: Coordinator, filter: Filter) -> db_query.Query {
+  query(coordinator.caller, "weeks", filter, week_order)
 }
 
 fn weeks_table(take rule: Filter) -> db_query.Table {
@@ -354,7 +383,7 @@ pub data SessionRow is Row {
 pub SessionRow is Json { writes_null = true }
 
 pub fn visible_sessions(viewer: Viewer, filter: Filter) -> db_query.Query {
-  query(viewer.reach, "sessions", filter, "week,id")
+  query(viewer.caller, "sessions", filter, "week,id")
 }
 
 fn sessions_table(take rule: Filter) -> db_query.Table {

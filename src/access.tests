@@ -9,6 +9,12 @@ import ./district {
 
 with scenarios, Keys, KeyChecks = fake_keys()
 
+test "a rank that nobody has decided on sees no child" {
+  expect reach_of(each(parent_rank - 1, admin_rank + 1), each("2", "parent:2")) is none
+  expect reach_of(parent_rank, "parent:2") == some(:children_of(2))
+  expect reach_of(each(therapist_rank, coordinator_rank, admin_rank), "2") == some(:district)
+}
+
 test "a parent sees their own child's rows, and no filter or cursor shows another's" {
   with_server(() => {
     (ann, bo, elm) = (enroll("ann"), enroll("bo"), open_school("Elm"))
