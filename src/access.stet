@@ -262,10 +262,47 @@ pub fn all_sessions() -> sql.Rows<Sessions> { Sessions.rows().read_only() }
 // ## Progress
 // Each query here has a rule for the rows that its caller may see, which no filter can widen.
 
-fn Reach.rule(self) -> Filter {
-  match self {
+// Whether a caller may see the rows of a child who has these parents.
+spec fn may_see(caller: SignedIn<Text>, parent_ids: [Int]) -> Bool {
+  match reach_of(caller.role, caller.id) {
+    some(:district) => true
+    some(:children_of(id)) => parent_ids.has(id)
+    none => false
+  }
+}
+
+// Whether such a child's rows pass a rule. It's none if the rule reads a row's own fields, or
+// follows another relation.
+spec fn passes(rule: Filter, parent_ids: [Int]) -> Bool? {
+  filters.meaning(
+    rule,
+    _ => none,
+    (relation, wanted) => {
+      if relation != filters.Name { text: "guardians" } { return none }
+      some(any id in parent_ids { guardian_passes(wanted, id) != some(false) })
+    },
+  )
+}
+
+spec fn guardian_passes(wanted: Filter, parent_id: Int) -> Bool? {
+  filters.meaning(
+    wanted,
+    field => if field == filters.Name { text: "parent_id" } { some(:int(parent_id)) } else { none },
+    (_, _) => none,
+  )
+}
+
+fn rule_for(caller: SignedIn<Text>) -> Filter {
+  claim if succeeds {
+    every parent_ids: List<Int> {
+      passes(result, parent_ids) == some(may_see(caller, parent_ids))
+    }
+  }
+
+  match required_reach(caller) {
     :district => filters.everything()
-    :children_of(id) => filters.parse("guardians.parent_id = $me", parameters: [("me", :int(id))])
+    :children_of(id) =>
+      :exists(filters.Name { text: "guardians" }, filters.compare("parent_id", :equal, :int(id)))
   }
 }
 
@@ -277,11 +314,17 @@ fn to_guardians(student_column: Str) -> db_query.Relation {
 fn query(caller: SignedIn<Text>, name: Str, filter: Filter, order: Str) -> db_query.Query {
   from constants
 
-  reach = required_reach(caller)
+  // No table that it can reach lets through a row of a child whom the caller may not see.
+  claim before db_query.table(_, _, rule, _, _) {
+    every parent_ids: List<Int> {
+      may_see(caller, parent_ids) or passes(rule, parent_ids) == some(false)
+    }
+  }
+
   db_query.build(name, filter, filters.parse_sort(order), wanted => match wanted {
-    "students" => students_table(reach.rule())
-    "weeks" => weeks_table(reach.rule())
-    "sessions" => sessions_table(reach.rule())
+    "students" => students_table(rule_for(caller))
+    "weeks" => weeks_table(rule_for(caller))
+    "sessions" => sessions_table(rule_for(caller))
     "guardians" => guardians_table()
     else => panic("each table that a query or a relation names is listed here")
   })

@@ -11,6 +11,7 @@ import server/config
 import server/db { Db }
 import server/email_codes
 import server/http
+import server/tables
 import ./access
 import ./accounts
 import ./closures
@@ -31,6 +32,44 @@ claim before confirming.issue_token(_, address) inside confirming.confirm {
 }
 
 claim never uses access.all_parent_tokens except [confirming.issue_token, confirming.sign_out]
+
+// A parent's request can only reach a child's rows through `access.query`, which has their rule.
+claim never uses tables.Shared.rows except [
+  access.query,
+  // Each of these has to be given one of the staff.
+  access.accounts,
+  access.schools,
+  access.schools_to_change,
+  access.closures,
+  access.closures_to_change,
+  access.services,
+  access.services_to_change,
+  access.students_to_change,
+  access.parents,
+  access.guardians,
+  access.mandates,
+  access.mandates_to_change,
+  access.sessions_to_change,
+  closures.add_closure,
+  closures.remove_closure,
+  mandates.add_mandate,
+  sessions.log_session,
+  sessions.remove_session,
+  // These are for confirming an address, and return nothing of a child's.
+  access.parent_on_file,
+  access.all_parent_tokens,
+]
+
+// A `column` only tells the library where a table's ids are.
+claim never uses tables.Shared.whole except [
+  access.sign_in,
+  access.Accounts.column,
+  access.Schools.column,
+  access.Students.column,
+  access.Parents.column,
+  access.Mandates.column,
+  access.Sessions.column,
+]
 
 fn add_routes(edit router: http.Router<Text>) {
   accounts.add_routes(edit router)
