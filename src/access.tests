@@ -1,10 +1,11 @@
 import keys { KeyChecks }
 import server/access_test { Customer }
 import server/request_search
-import server/scenarios { anonymous }
+import server/scenarios { TestClient, anonymous }
+import server/two_worlds
 import ./district {
-  admin, close, confirmed_parent, enroll, enroll_with_mandate, fake_keys, hire, link_parent, listed,
-  log, mandate, open_school, with_server,
+  admin, ask_for_code, close, confirmed_parent, enroll, enroll_with_mandate, fake_keys, hire,
+  link_parent, listed, log, mandate, open_school, send_code, with_server,
 }
 
 with scenarios, Keys, KeyChecks = fake_keys()
@@ -54,6 +55,68 @@ test "a parent sees each child that they're listed for, until they're taken off"
     expect listed(pat.get("/sessions"), "id") == ""
   })
 }
+
+// ## What a parent can tell
+// Each scene is played with a secret and without it, and then every route is tried in both. So
+// these catch a count, a cursor or a refusal that gives away what no row does.
+
+// Returns a parent whose child has two weeks at that school, with a session in each.
+fn family_at(school_id: Int) -> TestClient {
+  bo = enroll("bo")
+  _ = mandate(bo, school_id, 60, last_week: "2027-02-08")
+  for date in ["2027-02-02", "2027-02-09"] { _ = log(admin(), bo, date, 30) }
+  confirmed_parent(bo, "pat")
+}
+
+// The pages end at the family's last row, where only a hidden one could make a next page.
+fn searches_for(student_id: Int) -> List<Text> {
+  [
+    "limit=1",
+    "limit=2",
+    "student_id={student_id}",
+    "school_id=1&service=speech",
+    "from=2027-02-08",
+  ].flat_map(search => ["/weeks?{search}", "/sessions?{search}"]) + ["/students?limit=1"]
+}
+
+test "a parent can't tell that another child gets therapy" {
+  set_time_limit(5m)
+  two_worlds.run(with_server, worlds => {
+    elm = open_school("Elm")
+    pat = family_at(elm)
+    enrolled = worlds.secretly(owner: admin(), outsiders: [pat, anonymous()], () => {
+      reply = admin().post("/students", `{"number":"1001","name":"ann"}`)
+      ann = reply.int_at("id")
+      expect mandate(ann, elm, 45).status() == 201
+      expect log(admin(), ann, "2027-02-09", 20).status() == 201
+      expect log(admin(), ann, "2027-02-10", 25, makeup_for: "2027-02-01").status() == 201
+      expect link_parent(ann, "sam@example.com").status() == 201
+      reply
+    })
+
+    _ = ask_for_code("sam@example.com")
+    _ = send_code("sam@example.com", "aaaa-bbbb-cccc")
+    worlds.also_get(searches_for(enrolled.int_at("id")))
+  })
+}
+
+test "a parent who has been taken off a child can't tell what that child gets afterward" {
+  set_time_limit(5m)
+  two_worlds.run(with_server, worlds => {
+    elm = open_school("Elm")
+    (pat, ann) = (family_at(elm), enroll("ann"))
+    _ = mandate(ann, elm, 45)
+    pat_id = link_parent(ann, "pat@example.com").int_at("id")
+    expect listed(pat.get("/students"), "name") == "bo ann"
+    expect admin().delete("/students/{ann}/parents/{pat_id}").status() == 204
+
+    sam = confirmed_parent(ann, "sam")
+    _ = worlds.secretly(owner: sam, outsiders: [pat], () => log(admin(), ann, "2027-02-09", 20))
+    worlds.also_get(searches_for(ann))
+  })
+}
+
+// ## Every route
 
 fn set_up_family(name: Str) -> Customer {
   (therapist, coordinator) = (hire("t-{name}", "therapist"), hire("c-{name}", "coordinator"))
