@@ -1,96 +1,170 @@
+import csv
+import json { Json }
 import keys { KeyChecks }
-import server/scenarios { kill, start }
-import ./district {
-  admin, close, enroll, fake_keys, listed, log, mandate, open_school, with_server,
-}
+import time { Date }
+import server/scenarios { Reply, kill, move_clock, start }
+import ./district { admin, close, enroll, fake_keys, log, mandate, open_school, with_server }
 
 with scenarios, Keys, KeyChecks = fake_keys()
 
 // ## A plain model
 // It's written from the spec, and calls none of the server's code. Weeks and days are counted from
-// Monday 2027-02-01. There are few of everything, so that actions often meet.
+// Monday 2027-02-08, so a scene begins as week 3 does, and week 4 is still to come. There are few
+// of everything, so that actions often meet.
 
 type Which = Int where 0 <= it <= 1
-type WeekNumber = Int where 0 <= it <= 2
-type DayNumber = Int where 0 <= it <= 27
+type WeekNumber = Int where 0 <= it <= 4
+type DayNumber = Int where 0 <= it <= 34
 type FewMinutes = Int where 1 <= it <= 90
+type FewWeekly = Int where 0 <= it <= 90
 
-data Plan { student: Which, school: Which, weekly: FewMinutes, first: WeekNumber }
-data Visit { student: Which, day: DayNumber, minutes: FewMinutes, makeup_for: WeekNumber? }
+// A student's or a school's id is one more than its position.
+const student_names: List<Text> = ["ann", "bo"]
+const school_names: List<Text> = ["Elm", "Oak"]
+const service_names: List<Text> = ["occupational", "speech"]
+
+data Care { student: Which, service: Which }
+data Plan { care: Care, school: Which, weekly: FewWeekly, ends: (WeekNumber, WeekNumber) }
+data Visit { care: Care, day: DayNumber, minutes: FewMinutes, makeup_for: WeekNumber? = none }
 data DayOff { school: Which, day: DayNumber }
 
-type Action = plan(Plan) | visit(Visit) | toggle(DayOff) | remove_oldest | crash
-type Actions = List<Action> where it.size <= 24
-
-data Model { plans: List<Plan> = [], visits: List<(Int, Visit)> = [], days_off: List<DayOff> = [] }
-data Expected { required: Int, delivered: Int, credited: Int, shortfall: Int }
-
-fn date_of(day: Int) -> Text { "2027-02-{(day + 1).zero_pad(2)}" }
-
-fn Model.week(self, student: Int, week: Int) -> Expected {
-  plan = @plans.last_where(plan => plan.student == student and plan.first <= week)
-    else panic("the scene begins with a plan for every week")
-  open = 5 - @days_off.count(off => off.school == plan.school and off.day / 7 == week)
-  var required = 0
-  while required * 5 < plan.weekly * open { required += 1 }
-
-  visits = @visits.map(((_, visit)) => visit).filter(visit => visit.student == student)
-  var delivered = 0, credited = 0
-  for visit in visits {
-    if visit.makeup_for is none and visit.day / 7 == week { delivered += visit.minutes }
-  }
-
-  var shortfall = max(required - delivered, 0)
-  for visit in visits {
-    if visit.makeup_for is some(named) and named == week {
-      credit = min(visit.minutes, shortfall)
-      credited += credit
-      shortfall -= credit
-    }
-  }
-
-  Expected { required, delivered, credited, shortfall }
+data Choice {
+  student: Which? = none,
+  school: Which? = none,
+  service: Which? = none,
+  from: DayNumber? = none,
+  to: DayNumber? = none,
 }
 
-fn Model.accepts(self, visit: Visit) -> Bool {
-  named = visit.makeup_for else return true
-  named < visit.day / 7
-    and @week(visit.student, named).shortfall > 0
-    and not @visits.any(((_, earlier)) => earlier == visit)
+type Action =
+  | plan(Plan)
+  | visit(Visit)
+  | toggle(DayOff)
+  | remove_oldest
+  | skip_to(DayNumber)
+  | search(Choice)
+  | crash
+
+type Actions = List<Action> where it.size <= 24
+
+data Model {
+  today: Int = 21,
+  plans: List<Plan> = [],
+  visits: List<(Int, Visit)> = [],
+  days_off: List<DayOff> = [],
+}
+
+data SeenWeek is Json {
+  week: Text,
+  school_id: Int,
+  school_name: Text,
+  student_id: Int,
+  student_number: Text,
+  student_name: Text,
+  service: Text,
+  weekly_minutes: Int,
+  open_days: Int,
+  required: Int,
+  delivered: Int,
+  credited: Int,
+  uncredited: Int,
+  shortfall: Int,
+}
+
+data SeenSession is Json { id: Int, week: Text, date: Text, minutes: Int, makeup_for: Text? }
+
+fn date_of(day: Int) -> Text {
+  date = Date.of(2027, 2, 8)?.plus_days(day) else panic("that isn't a date")
+  "{date}"
+}
+
+fn Plan.first(self) -> Int { min(@ends.0, @ends.1) }
+fn Plan.last(self) -> Int { max(@ends.0, @ends.1) }
+fn Visit.week(self) -> Int { @makeup_for else (@day / 7) }
+
+// Returns none if no plan covers that week.
+fn Model.week(self, care: Care, week: Int) -> SeenWeek? {
+  plan = try @plans.last_where(plan => plan.care == care and plan.first() <= week <= plan.last())
+  open_days = 5 - @days_off.count(off => off.school == plan.school and off.day / 7 == week)
+  var required = 0
+  while required * 5 < plan.weekly * open_days { required += 1 }
+
+  visits = @visits.map(((_, visit)) => visit).filter(it => it.care == care and it.week() == week)
+  delivered = visits.filter(visit => visit.makeup_for is none).sum(visit => visit.minutes)
+  var shortfall = max(required - delivered, 0), credited = 0, uncredited = 0
+  for makeup in visits.filter(visit => visit.makeup_for is not none) {
+    credit = min(makeup.minutes, shortfall)
+    credited += credit
+    uncredited += makeup.minutes - credit
+    shortfall -= credit
+  }
+
+  SeenWeek {
+    week: date_of(week * 7),
+    school_id: plan.school + 1,
+    school_name: school_names[plan.school],
+    student_id: care.student + 1,
+    student_number: "no-{student_names[care.student]}",
+    student_name: student_names[care.student],
+    service: service_names[care.service],
+    weekly_minutes: plan.weekly,
+    open_days,
+    required,
+    delivered,
+    credited,
+    uncredited,
+    shortfall,
+  }
+}
+
+// Returns each reason that the server could give for refusing it.
+fn Model.refusals(self, visit: Visit) -> List<Text> {
+  var reasons = List<Text>()
+  week = @week(visit.care, visit.week())
+  if visit.day > @today { reasons.push("future_date") }
+  if week is none { reasons.push("no_mandate") }
+  if visit.makeup_for is some(named) {
+    if named >= visit.day / 7 { reasons.push("week_not_over") }
+    if week?.shortfall == some(0) { reasons.push("no_shortfall") }
+    if @visits.any(((_, earlier)) => earlier == visit) { reasons.push("already_logged") }
+  }
+
+  reasons
 }
 
 // Takes the action on both the server and the model.
-fn Model.act(edit self, action: Action, students: [Int], schools: [Int]) {
+fn Model.act(edit self, action: Action) {
   match action {
     :plan(plan) => {
-      (student_id, school_id) = (students[plan.student], schools[plan.school])
-      first_week = date_of(plan.first * 7)
-      expect mandate(student_id, school_id, plan.weekly, first_week: first_week).status() == 201
+      reply = mandate(
+        plan.care.student + 1,
+        plan.school + 1,
+        plan.weekly,
+        service_names[plan.care.service],
+        date_of(plan.first() * 7),
+        date_of(plan.last() * 7),
+      )
+      expect reply.status() == 201
       @plans.push(plan)
     }
-    :visit(visit) => {
-      named = visit.makeup_for.map(week => date_of(week * 7))
-      reply =
-        log(admin(), students[visit.student], date_of(visit.day), visit.minutes, makeup_for: named)
-      if @accepts(visit) {
-        @visits.push((reply.int_at("id"), visit))
-      } else {
-        expect reply.text_at("code") is "week_not_over" | "no_shortfall" | "already_logged"
-      }
-    }
+    :visit(visit) => @log(visit)
     :toggle(off) => if @days_off.find(off) is some(at) {
-      path = "/schools/{schools[off.school]}/closures/{date_of(off.day)}"
-      expect admin().delete(path).status() == 204
+      expect admin().delete("/schools/{off.school + 1}/closures/{date_of(off.day)}").status() == 204
       _ = @days_off.remove(at)
     } else {
       is_school_day = off.day % 7 < 5
-      expect close(schools[off.school], date_of(off.day)).status()
+      expect close(off.school + 1, date_of(off.day)).status()
         == if is_school_day { 204 } else { 400 }
       if is_school_day { @days_off.push(off) }
     }
     :remove_oldest => if not @visits.is_empty() {
       expect admin().delete("/sessions/{@visits.remove(0).0}").status() == 204
     }
+    :skip_to(day) => if day > @today {
+      move_clock(24h * (day - @today))
+      @today = day
+    }
+    :search(choice) => @compare(choice)
     :crash => {
       kill()
       start([])
@@ -98,34 +172,152 @@ fn Model.act(edit self, action: Action, students: [Int], schools: [Int]) {
   }
 }
 
-fn Model.compare(self) {
-  var expected = List<Expected>()
-  for week in 0..4 {
-    for student in 0..2 { expected.push(@week(student, week)) }
+fn Model.log(edit self, visit: Visit) {
+  service = service_names[visit.care.service]
+  named = visit.makeup_for.map(week => date_of(week * 7))
+  reply = log(admin(), visit.care.student + 1, date_of(visit.day), visit.minutes, service, named)
+  refusals = @refusals(visit)
+  if refusals.is_empty() {
+    expect reply.status() == 201
+    @visits.push((reply.int_at("id"), visit))
+  } else {
+    expect refusals.has(reply.text_at("code"))
+  }
+}
+
+fn Choice.query(self) -> Text {
+  var terms = List<Text>()
+  if @student is some(student) { terms.push("student_id={student + 1}") }
+  if @school is some(school) { terms.push("school_id={school + 1}") }
+  if @service is some(service) { terms.push("service={service_names[service]}") }
+  if @from is some(day) { terms.push("from={date_of(day)}") }
+  if @to is some(day) { terms.push("to={date_of(day)}") }
+  terms.join("&")
+}
+
+// Returns none if the week has no plan, or the choice leaves it out.
+fn Model.chosen_week(self, choice: Choice, care: Care, week: Int) -> SeenWeek? {
+  seen = try @week(care, week)
+  is_chosen = (choice.student is none or choice.student == some(care.student))
+    and (choice.service is none or choice.service == some(care.service))
+    and (choice.school is none or choice.school == Which.of(seen.school_id - 1))
+    and (choice.from else 0) / 7 <= week <= (choice.to else 34) / 7
+  if is_chosen { seen } else { none }
+}
+
+// Returns the chosen rows of the first `count` weeks.
+fn Model.weeks(self, choice: Choice, count: Int) -> List<SeenWeek> {
+  var weeks = List<SeenWeek>()
+  for week in 0..count {
+    for student in 0..2 {
+      for service in 0..2 {
+        if @chosen_week(choice, Care { student, service }, week) is some(seen) { weeks.push(seen) }
+      }
+    }
   }
 
-  weeks = admin().get("/weeks")
-  expect listed(weeks, "required") == expected.map(week => "{week.required}").join(" ")
-  expect listed(weeks, "delivered") == expected.map(week => "{week.delivered}").join(" ")
-  expect listed(weeks, "credited") == expected.map(week => "{week.credited}").join(" ")
-  expect listed(admin().get("/shortfalls"), "shortfall")
-    == expected.filter(week => week.shortfall > 0).map(week => "{week.shortfall}").join(" ")
+  weeks
+}
+
+fn Model.sessions(self, choice: Choice) -> List<SeenSession> {
+  @visits
+    .filter(((_, visit)) => @chosen_week(choice, visit.care, visit.week()) is not none)
+    .sorted_by(((id, visit)) => (visit.week(), id))
+    .map(((id, visit)) => SeenSession {
+      id,
+      week: date_of(visit.week() * 7),
+      date: date_of(visit.day),
+      minutes: visit.minutes,
+      makeup_for: visit.makeup_for.map(week => date_of(week * 7)),
+    })
+}
+
+fn SeenWeek.report_line(self) -> Text {
+  "{@week},{@school_name},{@student_number},{@student_name},{@service},{@weekly_minutes},"
+    + "{@open_days},{@required},{@delivered},{@credited},{@shortfall}"
+}
+
+fn weeks_in(reply: Reply) -> List<SeenWeek> { json.decode<List<SeenWeek>>(reply.json_at("items")) }
+
+fn sessions_in(reply: Reply) -> List<SeenSession> {
+  json.decode<List<SeenSession>>(reply.json_at("items"))
+}
+
+fn Model.compare(self, choice: Choice) {
+  (query, ended) = (choice.query(), @today / 7)
+  weeks = weeks_in(admin().get("/weeks?{query}"))
+  sessions = sessions_in(admin().get("/sessions?{query}"))
+  expect weeks == @weeks(choice, ended + 1)
+  expect sessions == @sessions(choice)
+
+  // Whatever the model says, no logged minute is lost or counted twice.
+  expect weeks.sum(week => week.delivered + week.credited + week.uncredited)
+    == sessions.sum(session => session.minutes)
+
+  short = @weeks(choice, ended).filter(week => week.shortfall > 0)
+  expect weeks_in(admin().get("/shortfalls?{query}")) == short
+  report = csv.rows(admin().get("/shortfalls.csv?{query}").body, ',')
+  expect report[1..].map(cells => cells.join(",")) == short.map(week => week.report_line())
+}
+
+const ann_speech = Care { student: 0, service: 1 }
+const ann_occupational = Care { student: 0, service: 0 }
+const bo_speech = Care { student: 1, service: 1 }
+const bo_occupational = Care { student: 1, service: 0 }
+
+// Ann's first plan is filled by almost any session, and Bo's takes several. One plan ends before
+// the others, and one has no minutes.
+const first_plans: List<Plan> = [
+  Plan { care: ann_occupational, school: 0, weekly: 2, ends: (0, 4) },
+  Plan { care: bo_occupational, school: 0, weekly: 61, ends: (0, 4) },
+  Plan { care: ann_speech, school: 1, weekly: 32, ends: (0, 1) },
+  Plan { care: bo_speech, school: 1, weekly: 0, ends: (1, 3) },
+]
+
+fn play(actions: [Action]) {
+  with_server(() => {
+    for at, name in student_names { expect enroll(name) == at + 1 }
+    for at, name in school_names { expect open_school(name) == at + 1 }
+
+    var model = Model {}
+    for plan in first_plans { model.act(:plan(plan)) }
+    for action in actions {
+      model.act(action)
+      model.compare(Choice {})
+    }
+  })
 }
 
 test "the ledger agrees with a plain model after every action" (actions: Actions) {
   set_time_limit(120s)
-  with_server(() => {
-    (students, schools) = ([enroll("ann"), enroll("bo")], [open_school("Elm"), open_school("Oak")])
-    var model = Model {}
+  play(actions)
+}
 
-    // One child's weeks are filled by almost any session, and the other's take several.
-    for (student, owed) in [(0, 2), (1, 61)] {
-      model.act(:plan(Plan { student, school: 0, weekly: owed, first: 0 }), students, schools)
-    }
-
-    for action in actions {
-      model.act(action, students, schools)
-      model.compare()
-    }
-  })
+// A generated history only meets some of these by chance.
+test "the ledger agrees with the model as plans end, weeks end and credits shrink" {
+  set_time_limit(120s)
+  play([
+    // A plan that has ended takes a makeup but no session, and one of no minutes the reverse.
+    :visit(Visit { care: ann_speech, day: 14, minutes: 10 }),
+    :visit(Visit { care: ann_speech, day: 14, minutes: 40, makeup_for: 1 }),
+    :visit(Visit { care: bo_speech, day: 7, minutes: 10 }),
+    :visit(Visit { care: bo_speech, day: 14, minutes: 10, makeup_for: 1 }),
+    // The credit follows a closure, a transfer in the middle of a plan, and a plan of no minutes.
+    :toggle(DayOff { school: 1, day: 8 }),
+    :plan(Plan { care: ann_speech, school: 0, weekly: 50, ends: (1, 1) }),
+    :plan(Plan { care: bo_occupational, school: 1, weekly: 45, ends: (1, 2) }),
+    :search(Choice { school: 1, service: 0, from: 9, to: 14 }),
+    :plan(Plan { care: ann_speech, school: 0, weekly: 0, ends: (0, 2) }),
+    // The week in progress takes sessions up to today, and is reported once its Sunday is over.
+    :visit(Visit { care: bo_occupational, day: 21, minutes: 20 }),
+    :visit(Visit { care: bo_occupational, day: 22, minutes: 20 }),
+    :skip_to(27),
+    :visit(Visit { care: bo_occupational, day: 27, minutes: 15 }),
+    :visit(Visit { care: bo_occupational, day: 27, minutes: 5, makeup_for: 3 }),
+    :skip_to(28),
+    :visit(Visit { care: bo_occupational, day: 28, minutes: 25, makeup_for: 3 }),
+    :crash,
+    :remove_oldest,
+    :search(Choice { student: 1, from: 27 }),
+  ])
 }
