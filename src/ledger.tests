@@ -2,8 +2,11 @@ import csv
 import json { Json }
 import keys { KeyChecks }
 import time { Date }
-import server/scenarios { Reply, kill, move_clock, start }
-import ./district { admin, close, enroll, fake_keys, log, mandate, open_school, with_server }
+import server/scenarios { Reply, TestClient, kill, move_clock, start }
+import ./district {
+  admin, close, confirmed_parent, enroll, fake_keys, link_parent, listed, log, mandate, open_school,
+  with_server,
+}
 
 with scenarios, Keys, KeyChecks = fake_keys()
 
@@ -18,8 +21,9 @@ type DayNumber = Int where 0 <= it <= 34
 type FewMinutes = Int where 1 <= it <= 90
 type FewWeekly = Int where 0 <= it <= 90
 
-// A student's or a school's id is one more than its position.
+// A student's, a parent's or a school's id is one more than its position.
 const student_names: List<Text> = ["ann", "bo"]
+const parent_names: List<Text> = ["pat", "sam"]
 const school_names: List<Text> = ["Elm", "Oak"]
 const service_names: List<Text> = ["occupational", "speech"]
 
@@ -27,6 +31,7 @@ data Care { student: Which, service: Which }
 data Plan { care: Care, school: Which, weekly: FewWeekly, ends: (WeekNumber, WeekNumber) }
 data Visit { care: Care, day: DayNumber, minutes: FewMinutes, makeup_for: WeekNumber? = none }
 data DayOff { school: Which, day: DayNumber }
+data Link { parent: Which, student: Which }
 
 data Choice {
   student: Which? = none,
@@ -40,6 +45,7 @@ type Action =
   | plan(Plan)
   | visit(Visit)
   | toggle(DayOff)
+  | relink(Link)
   | remove_oldest
   | skip_to(DayNumber)
   | search(Choice)
@@ -52,6 +58,8 @@ data Model {
   plans: List<Plan> = [],
   visits: List<(Int, Visit)> = [],
   days_off: List<DayOff> = [],
+  parents: List<TestClient> = [],
+  links: List<Link> = [],
 }
 
 data SeenWeek is Json {
@@ -71,7 +79,15 @@ data SeenWeek is Json {
   shortfall: Int,
 }
 
-data SeenSession is Json { id: Int, week: Text, date: Text, minutes: Int, makeup_for: Text? }
+data SeenSession is Json {
+  id: Int,
+  student_id: Int,
+  service: Text,
+  week: Text,
+  date: Text,
+  minutes: Int,
+  makeup_for: Text?,
+}
 
 fn date_of(day: Int) -> Text {
   date = Date.of(2027, 2, 8)?.plus_days(day) else panic("that isn't a date")
@@ -157,6 +173,15 @@ fn Model.act(edit self, action: Action) {
         == if is_school_day { 204 } else { 400 }
       if is_school_day { @days_off.push(off) }
     }
+    :relink(link) => if @links.find(link) is some(at) {
+      path = "/students/{link.student + 1}/parents/{link.parent + 1}"
+      expect admin().delete(path).status() == 204
+      _ = @links.remove(at)
+    } else {
+      email = "{parent_names[link.parent]}@example.com"
+      expect link_parent(link.student + 1, email).status() == 201
+      @links.push(link)
+    }
     :remove_oldest => if not @visits.is_empty() {
       expect admin().delete("/sessions/{@visits.remove(0).0}").status() == 204
     }
@@ -225,6 +250,8 @@ fn Model.sessions(self, choice: Choice) -> List<SeenSession> {
     .sorted_by(((id, visit)) => (visit.week(), id))
     .map(((id, visit)) => SeenSession {
       id,
+      student_id: visit.care.student + 1,
+      service: service_names[visit.care.service],
       week: date_of(visit.week() * 7),
       date: date_of(visit.day),
       minutes: visit.minutes,
@@ -258,6 +285,14 @@ fn Model.compare(self, choice: Choice) {
   expect weeks_in(admin().get("/shortfalls?{query}")) == short
   report = csv.rows(admin().get("/shortfalls.csv?{query}").body, ',')
   expect report[1..].map(cells => cells.join(",")) == short.map(week => week.report_line())
+
+  for at, parent in @parents {
+    own = @links.filter(link => link.parent == at).map(link => link.student + 1).sorted()
+    expect listed(parent.get("/students"), "id") == own.map(id => "{id}").join(" ")
+    expect weeks_in(parent.get("/weeks?{query}")) == weeks.filter(week => own.has(week.student_id))
+    expect sessions_in(parent.get("/sessions?{query}"))
+      == sessions.filter(session => own.has(session.student_id))
+  }
 }
 
 const ann_speech = Care { student: 0, service: 1 }
@@ -279,7 +314,13 @@ fn play(actions: [Action]) {
     for at, name in student_names { expect enroll(name) == at + 1 }
     for at, name in school_names { expect open_school(name) == at + 1 }
 
+    // No parent begins with the child whose id is the same as theirs.
     var model = Model {}
+    for (parent, student) in [(0, 1), (1, 0)] {
+      model.parents.push(confirmed_parent(student + 1, parent_names[parent]))
+      model.links.push(Link { parent, student })
+    }
+
     for plan in first_plans { model.act(:plan(plan)) }
     for action in actions {
       model.act(action)
@@ -289,7 +330,7 @@ fn play(actions: [Action]) {
 }
 
 test "the ledger agrees with a plain model after every action" (actions: Actions) {
-  set_time_limit(120s)
+  set_time_limit(5m)
   play(actions)
 }
 
@@ -319,5 +360,17 @@ test "the ledger agrees with the model as plans end, weeks end and credits shrin
     :crash,
     :remove_oldest,
     :search(Choice { student: 1, from: 27 }),
+  ])
+}
+
+test "the ledger agrees with the model as parents gain and lose children" {
+  set_time_limit(120s)
+  play([
+    :visit(Visit { care: ann_speech, day: 0, minutes: 10 }),
+    :visit(Visit { care: bo_speech, day: 7, minutes: 20 }),
+    :relink(Link { parent: 0, student: 0 }),
+    :search(Choice { student: 1 }),
+    :relink(Link { parent: 1, student: 0 }),
+    :relink(Link { parent: 0, student: 1 }),
   ])
 }
