@@ -149,3 +149,14 @@ test "a makeup, a late entry and a closure that race are all reflected" {
     expect statuses == [201, 201, 204] and weekly(ann, "credited") == "38 0 0 0"
   })
 }
+
+test "whatever fails, a makeup that's retried under its key is credited once" {
+  set_time_limit(5m)
+  with_server(() => {
+    tess = hire("tess", "therapist").with_header("idempotency-key", "k")
+    ann = enroll_with_mandate("ann")
+    _ = simulate(() => log(tess, ann, "2027-02-09", 70, makeup_for: "2027-02-01"))
+    expect log(tess, ann, "2027-02-09", 70, makeup_for: "2027-02-01").status() == 201
+    expect weekly(ann, "credited") == "60 0 0 0" and weekly(ann, "uncredited") == "10 0 0 0"
+  })
+}

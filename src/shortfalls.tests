@@ -1,8 +1,8 @@
 import keys { KeyChecks }
-import server/scenarios { Reply }
+import server/scenarios { Reply, move_clock }
 import ./district {
   admin, close, enroll, enroll_with_mandate, fake_keys, hire, listed, log, mandate, open_school,
-  with_server,
+  with_server, with_server_in,
 }
 
 with scenarios, Keys, KeyChecks = fake_keys()
@@ -50,5 +50,35 @@ test "a name can't break the report's columns or run as a formula, and a number 
     id = admin().post("/students", `{"number":"007","name":"Lee, \"Zoë\""}`).int_at("id")
     _ = mandate(id, open_school("=1+1"), 60)
     expect cells_of(admin().get("/shortfalls.csv"))[1][1..4] == ["'=1+1", "007", `Lee, "Zoë"`]
+  })
+}
+
+// The scene begins on Monday at 09:00 UTC, which is an hour before Sunday ends in Hawaii.
+test "a week is reported, and can be made up, once it has ended in the district's time zone" {
+  with_server_in("HST10", () => {
+    ann = enroll("ann")
+    _ = mandate(ann, open_school("Elm"), 60, first_week: "2027-02-22")
+    move_clock(55m)
+    expect cells_of(admin().get("/shortfalls.csv")).size == 1
+    expect log(admin(), ann, "2027-03-01", 20, makeup_for: "2027-02-22").text_at("code")
+      == "future_date"
+
+    move_clock(5m)
+    expect log(admin(), ann, "2027-03-01", 20, makeup_for: "2027-02-22").status() == 201
+    expect cells_of(admin().get("/shortfalls.csv"))[1][10] == "40"
+  })
+}
+
+// It has too many rows for one page, or for one of the database's batches.
+test "whatever fails, a report that's sent with a 200 has every short week" {
+  set_time_limit(5m)
+  with_server(() => {
+    (ann, elm) = (enroll("a".repeat(190)), open_school("e".repeat(200)))
+    _ = mandate(ann, elm, 60, first_week: "2023-02-27")
+    whole = admin().get("/shortfalls.csv")
+    expect cells_of(whole).size == 1 + 209
+
+    report = simulate(() => admin().get("/shortfalls.csv"))
+    if report.end is :status(200) { expect report.body == whole.body }
   })
 }
