@@ -44,6 +44,7 @@ data Choice {
 type Action =
   | plan(Plan)
   | visit(Visit)
+  | make_up_latest(FewMinutes)
   | toggle(DayOff)
   | relink(Link)
   | remove_oldest
@@ -54,7 +55,7 @@ type Action =
 type Actions = List<Action> where it.size <= 24
 
 data Model {
-  today: Int = 21,
+  today: DayNumber = 21,
   plans: List<Plan> = [],
   visits: List<(Int, Visit)> = [],
   days_off: List<DayOff> = [],
@@ -96,7 +97,7 @@ fn date_of(day: Int) -> Text {
 
 fn Plan.first(self) -> Int { min(@ends.0, @ends.1) }
 fn Plan.last(self) -> Int { max(@ends.0, @ends.1) }
-fn Visit.week(self) -> Int { @makeup_for else (@day / 7) }
+fn Visit.week(self) -> WeekNumber { @makeup_for else (@day / 7) }
 
 // Returns none if no plan covers that week.
 fn Model.week(self, care: Care, week: Int) -> SeenWeek? {
@@ -164,6 +165,10 @@ fn Model.act(edit self, action: Action) {
       @plans.push(plan)
     }
     :visit(visit) => @log(visit)
+    // Two visits seldom pick the same week by chance, and a full week or a repeat takes two.
+    :make_up_latest(given) => if @visits.last() is some((_, latest)) {
+      @log(Visit { care: latest.care, day: @today, minutes: given, makeup_for: latest.week() })
+    }
     :toggle(off) => if @days_off.find(off) is some(at) {
       expect admin().delete("/schools/{off.school + 1}/closures/{date_of(off.day)}").status() == 204
       _ = @days_off.remove(at)
@@ -322,6 +327,7 @@ fn play(actions: [Action]) {
     }
 
     for plan in first_plans { model.act(:plan(plan)) }
+    model.act(:visit(Visit { care: ann_speech, day: 1, minutes: 30 }))  // It's 2 minutes short.
     for action in actions {
       model.act(action)
       model.compare(Choice {})
