@@ -10,6 +10,10 @@
   has no such case, so a mandate covers whole weeks.
 - **Do staff have caseloads or schools of their own?** Here they all work for the whole district.
 - **Is "address" an email address?** It's taken to be one.
+- **May a parent tell how busy the district is?** Ids count upward across the district, so the gaps
+  between their own child's say roughly how many students and sessions there are, though not whose.
+- **Does a child's record ever have to be erased?** No route does that, and the database refuses to
+  delete a mandate or its weeks.
 
 ## Rules that must always hold
 1. A week requires the weekly mandate times its open school days, divided by five and rounded up.
@@ -40,6 +44,7 @@
   kept.
 - A code is only mailed to an address that a coordinator has listed for a child, though every address
   gets the same reply. It works once, within an hour. Addresses are ASCII, and case doesn't matter.
+- A caller who is neither staff nor a parent sees no child.
 - A parent's token lasts 30 days, and signing out ends all of theirs. A staff token lasts until it's
   replaced or revoked.
 - In the CSV, a cell that a spreadsheet would run as a formula gets a `'` before it.

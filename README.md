@@ -76,17 +76,42 @@ A list has up to 200 `items`, and its `next` is the following page's `after`. Se
 - A session changes only one week. An ordinary one adds all of its minutes to its own week's
   delivered minutes. A makeup adds to the named week's credit, up to the shortfall.
 
-It's also proved that a parent's token is only made after the library has accepted a code for the
-same address. That codes are right, expire and work once is only tested.
+It's also proved that the list of a mandate's weeks has each one from its first to its last, once.
+These proofs stop at the database. Loading a week's facts and saving its result are checked there.
 
-**Checked by the database on every write:** each stored week follows those formulas and agrees with
-the stored closures and sessions, and each session belongs to exactly one stored week.
+**Proved,** of who sees a child:
+- A parent's token is only made after the library has accepted a code for the same address.
+- Once it's been looked up, a parent's token stands for that parent alone, and only until it expires.
+- Only a therapist, a coordinator or the admin gets the whole district. A role that's added later
+  sees no child, or else fails the proof.
+- Each query behind `GET /students`, `/weeks` and `/sessions` is given a rule that passes a child's
+  rows only if the caller is staff, or is listed as that child's parent.
+
+The compiler refuses any other way to a table, apart from those listed in src/main.stet, which either
+take one of the staff or are for signing in. These proofs stop at the rule. Finding the parent for an
+address or a token, joining a row to its child's parents, and the library's turning the rule into SQL
+are only tested. So is that codes are right, expire and work once.
+
+**Checked by the database at each commit,** whichever program wrote:
+- Each week of each mandate is stored, with the minutes and school of the latest mandate that covers
+  it, and no other week is. A mandate is never changed or deleted.
+- Each stored week has exactly the figures that the formulas give for its mandate, closures and
+  sessions. So a makeup's minutes are only `uncredited` once the week is full.
+- Each session belongs to exactly one stored week.
+
+It can't tell whether a mandate, a closure or a session is true, and its owner can drop these checks.
+When the server adds one, it checks the stored rows too, and won't start if one fails. If a week was
+changed or deleted by hand, enter its latest mandate again with the older build, to work it out anew.
 
 **Only tested:**
-- A parent never gets another child's rows. One test tries every route as each of two families.
-- Each week of a mandate is in the ledger, and the report has just those that ended short. These are
-  compared with a plain model on generated histories, with restarts.
-- Roles, filters, the CSV's format, retries and simultaneous writes.
+- A parent never gets another child's rows. One test tries every route as each of two families. Two
+  more check that no reply to a parent changes when another child is enrolled or gets therapy.
+- The report has just the weeks that ended short, and the right figures for each. The CSV, the lists,
+  their filters and each parent's view are compared with a plain model on generated histories, which
+  have two services, plans that end or have no minutes, a week in progress, and restarts.
+- A valid session is accepted. One in the future is refused, and so is a makeup for a full week.
+- A report that's sent is complete, and a retried makeup counts once, under crashes and lost replies.
+- Roles, the district's time zone, the CSV's format and simultaneous writes.
 
 By hand, a report of 585,000 rows for 15,000 children took under two seconds, and the server about
 80 MB. A report is built in memory, so download a much larger one a school or a year at a time.
