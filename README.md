@@ -82,8 +82,8 @@ These proofs stop at the database. Loading a week's facts and saving its result 
 **Proved,** of who sees a child:
 - A parent's token is only made after the library has accepted a code for the same address.
 - Once it's been looked up, a parent's token stands for that parent alone, and only until it expires.
-- Only a therapist, a coordinator or the admin gets the whole district. A role that's added later
-  sees no child, or else fails the proof.
+- Only a therapist, a coordinator or the admin gets the whole district. A role that's added to the
+  table `Role` sees no child, or else fails the proof.
 - Each query behind `GET /students`, `/weeks` and `/sessions` is given a rule that passes a child's
   rows only if the caller is staff, or is listed as that child's parent.
 
@@ -101,7 +101,8 @@ are only tested. So is that codes are right, expire and work once.
 
 It can't tell whether a mandate, a closure or a session is true, and its owner can drop these checks.
 When the server adds one, it checks the stored rows too, and won't start if one fails. If a week was
-changed or deleted by hand, enter its latest mandate again with the older build, to work it out anew.
+changed or deleted by hand, use the older build to enter that week's mandate again, which works it
+out anew.
 
 **Only tested:**
 - A parent never gets another child's rows. One test tries every route as each of two families. Two
