@@ -1,6 +1,6 @@
 import keys { KeyChecks }
 import server/scenarios
-import ./district { admin, enroll, fake_keys, link_parent, listed, with_server }
+import ./district { admin, ask_for_code, enroll, fake_keys, link_parent, listed, with_server }
 
 with scenarios, Keys, KeyChecks = fake_keys()
 
@@ -16,5 +16,17 @@ test "an address is one parent, however it's capitalized, and can be taken off o
     expect admin().delete("/students/{bo}/parents/{pat}").status() == 204
     expect listed(admin().get("/students/{ann}/parents"), "email") == "pat@example.com"
     expect listed(admin().get("/students/{bo}/parents"), "email") == ""
+  })
+}
+
+test "an address that no code can be mailed to isn't listed" {
+  with_server(() => {
+    ann = enroll("ann")
+    for email in ["pat@gmail", "pat@[127.0.0.1]"] {
+      expect ask_for_code(email).status() == 400
+      expect link_parent(ann, email).status() == 400
+    }
+
+    expect listed(admin().get("/students/{ann}/parents"), "email") == ""
   })
 }
