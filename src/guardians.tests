@@ -1,6 +1,9 @@
 import keys { KeyChecks }
 import server/scenarios
-import ./district { admin, ask_for_code, enroll, fake_keys, link_parent, listed, with_server }
+import ./district {
+  admin, ask_for_code, enroll, fake_keys, link_parent, listed, mailed_code, send_code, with_server,
+  with_token,
+}
 
 with scenarios, Keys, KeyChecks = fake_keys()
 
@@ -28,5 +31,28 @@ test "an address that no code can be mailed to isn't listed" {
     }
 
     expect listed(admin().get("/students/{ann}/parents"), "email") == ""
+  })
+}
+
+const pieces: List<Text> = ["Pat", "9", ".", ".com", "-", "_", "+", "'", "[127.0.0.1]", "é"]
+
+// Each has one or two of the pieces on one side of its @, and is ordinary on the other.
+fn odd_addresses() -> List<Text> {
+  halves = pieces + pieces.flat_map(first => pieces.map(second => first + second))
+  halves.flat_map(half => ["{half}@example.org", "sam@{half}"])
+}
+
+test "a coordinator can list just those addresses that a parent can sign in with" {
+  set_time_limit(120s)
+  with_server(() => {
+    ann = enroll("ann")
+    for email in odd_addresses() {
+      if link_parent(ann, email).status() == 201 {
+        parent = with_token("parent", send_code(email, mailed_code(email)).text_at("token"))
+        expect listed(parent.get("/students"), "name") == "ann"
+      } else {
+        expect ask_for_code(email).status() == 400
+      }
+    }
   })
 }
