@@ -1,6 +1,7 @@
 // The steps that the scenes share, each of which calls the real server.
 import json
 import keys { FakeKeys }
+import smtp
 import sql
 import server/db { Schema }
 import server/scenarios {
@@ -135,7 +136,8 @@ pub fn ask_for_code(email: Str) -> Reply {
 pub fn mailed_code(email: Str) -> Text {
   since = checkpoint()
   expect ask_for_code(email).status() == 202
-  inbox = "MAIL {email.lower_ascii()}"
+  address = smtp.Address.parse(email.lower_ascii()) else panic("that isn't an address")
+  inbox = "MAIL {address.smtp_text()}"  // The relay is given an odd one in quotes.
   expect becomes_true(20s, () => not since.outgoing_calls(inbox).is_empty())
   last_as_reply(since.outgoing_calls(inbox)).body.words().get(3) else panic("the mail has no code")
 }

@@ -1,6 +1,7 @@
 // Inputs that several routes take.
 import error
 import smtp
+import server/account
 import server/owned
 
 pub type Name = Text
@@ -17,6 +18,7 @@ pub type Paging = owned.Wanted<200>
 
 // Returns the address in lower case, which is how it's stored, and how its codes are checked.
 pub fn email(given: Str) -> Text {
-  address = error.check_field("email", smtp.Address.parse(given), "isn't an email address")
-  address.as_str().lower_ascii()
+  // A code is only sent to an address that passes both. `parse` alone takes a domain with no dot.
+  parsed = if account.is_email(given) { smtp.Address.parse(given) } else { none }
+  error.check_field("email", parsed, "isn't an email address").as_str().lower_ascii()
 }
