@@ -12,7 +12,7 @@ import server/db_query { column }
 import server/http { SignedIn }
 import server/row_ids
 import server/tables
-import server/verbs { HasRole }
+import server/verbs { Caller, HasRole }
 
 // ## Callers
 
@@ -99,6 +99,11 @@ fn ParentToken.holder(self, now: Moment) -> auth.LookupResult<Text> {
 
   // It's never taken for another parent's token, or for the staff's.
   claim if result is :found(id, rank) { reach_of(rank, id) == some(:children_of(@parent_id)) }
+
+  // Its rank is too low for any function that takes one of the staff.
+  claim if result is :found(_, rank) {
+    rank < Therapist.role and rank < Coordinator.role and rank < Admin.role
+  }
 
   if now >= @expires_at { return :unknown }
   :found("{parent_prefix}{@parent_id}", parent_rank)
