@@ -1,6 +1,16 @@
 # Notes
 
 ## Open questions
+- **How can one session that's entered twice be told from two sessions?** It has no start time, so
+  here each entry is a session. An hour that's entered as a makeup for two different weeks, and as an
+  ordinary session too, fills three weeks. Yet a second real makeup is refused if it has the same day,
+  length and week as the first. A start time would settle both.
+- **Should a report be refused if its filter can't match anything?** Here `service=speach`, an unknown
+  school, or a `from` that's weeks after `to` gives an empty report, just as if no child were short.
+  A misspelled filter name, such as `school=2`, is ignored.
+- **Will the state report be opened in a spreadsheet?** Here student numbers are written as they are,
+  which suits a program. A spreadsheet drops their leading zeros, and rounds those of 12 digits or
+  more. A `'` before them would stop that, but would be in the file.
 - **What becomes of a makeup's minutes beyond the shortfall?** The spec caps the credit, and also
   has every session count toward one week. Here the session stays with the week that it names, and
   the rest shows there as `uncredited`. It never moves to another week.
@@ -14,6 +24,11 @@
   between their own child's say roughly how many students and sessions there are, though not whose.
 - **Does a child's record ever have to be erased?** No route does that, and the database refuses to
   delete a mandate or its weeks.
+- **Should a removed session stay on record?** Here it's gone, even from a week that was reported.
+- **Should a coordinator be able to sign a parent out?** Here, taking an address off a child ends its
+  access at once, but not its tokens. They work again if it's listed again within their 30 days.
+- **Are "1001" and "1001 " the same student number?** Here numbers and schools' names are compared
+  exactly, so a stray space can enroll a child twice.
 
 ## Rules that must always hold
 1. A week requires the weekly mandate times its open school days, divided by five and rounded up.
@@ -43,7 +58,8 @@
 - A therapist removes only their own sessions, and a coordinator anyone's. A removed session isn't
   kept.
 - A code is only mailed to an address that a coordinator has listed for a child, though every address
-  gets the same reply. It works once, within an hour. Addresses are ASCII, and case doesn't matter.
+  gets the same reply. It works once, within an hour.
+- An address is ASCII and has a dot in its domain, or it can't be listed. Its case doesn't matter.
 - A caller who is neither staff nor a parent sees no child.
 - A parent's token lasts 30 days, and signing out ends all of theirs. A staff token lasts until it's
   replaced or revoked.

@@ -66,7 +66,8 @@ named by its Monday.
 
 Weeks, sessions and shortfalls are filtered by `student_id`, `school_id`, `service`, `from` and `to`.
 A list has up to 200 `items`, and its `next` is the following page's `after`. Send a write with an
-`idempotency-key` header to make it safe to retry. `GET /healthz` is a readiness check.
+`idempotency-key` header to make it safe to retry. `GET /healthz` says that the server is up, even if
+the database isn't.
 
 ## What's proved, checked and tested
 **Proved,** of the calculation of one week from its mandate, closures and sessions:
@@ -78,10 +79,12 @@ A list has up to 200 `items`, and its `next` is the following page's `after`. Se
 
 It's also proved that the list of a mandate's weeks has each one from its first to its last, once.
 These proofs stop at the database. Loading a week's facts and saving its result are checked there.
+They take each entry for a separate session, so one that's entered for two weeks counts in both.
 
 **Proved,** of who sees a child:
 - A parent's token is only made after the library has accepted a code for the same address.
 - Once it's been looked up, a parent's token stands for that parent alone, and only until it expires.
+  It never passes for one of the staff's.
 - Only a therapist, a coordinator or the admin gets the whole district. A role that's added to the
   table `Role` sees no child, or else fails the proof.
 - Each query behind `GET /students`, `/weeks` and `/sessions` is given a rule that passes a child's
@@ -101,8 +104,8 @@ are only tested. So is that codes are right, expire and work once.
 
 It can't tell whether a mandate, a closure or a session is true, and its owner can drop these checks.
 When the server adds one, it checks the stored rows too, and won't start if one fails. If a week was
-changed or deleted by hand, use the older build to enter that week's mandate again, which works it
-out anew.
+changed or deleted by hand, use the older build to enter its terms again, in a mandate for that week
+alone, which works it out anew.
 
 **Only tested:**
 - A parent never gets another child's rows. One test tries every route as each of two families. Two
@@ -110,9 +113,11 @@ out anew.
 - The report has just the weeks that ended short, and the right figures for each. The CSV, the lists,
   their filters and each parent's view are compared with a plain model on generated histories, which
   have two services, plans that end or have no minutes, a week in progress, and restarts.
+- An address that a coordinator can list can also be sent a code, and sign in.
 - A valid session is accepted. One in the future is refused, and so is a makeup for a full week.
 - A report that's sent is complete, and a retried makeup counts once, under crashes and lost replies.
 - Roles, the district's time zone, the CSV's format and simultaneous writes.
 
 By hand, a report of 585,000 rows for 15,000 children took under two seconds, and the server about
-80 MB. A report is built in memory, so download a much larger one a school or a year at a time.
+80 MB. A report is built in memory, and one of 1.4 million rows got 507, so download one of that size
+a school or a year at a time.
