@@ -50,6 +50,9 @@
 - A closure is a whole weekday at one school.
 - A session has 1 to 1,440 minutes and can't be in the future. It's refused if no mandate covers the
   week that it would count toward.
+- A session takes up its minutes from its `start`, which is on the district's clock, from `00:00` to
+  `23:59`. It has to end by midnight, and clock changes are ignored. Only its date says whether it's
+  in the future.
 - A session on a closed day or a weekend counts. Extra minutes don't carry over to another week.
 - A makeup has to name a week that's before its own and is still short. It may be given after the
   mandate has ended.

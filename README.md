@@ -28,8 +28,8 @@ Once it's ready:
     api /students --json '{"number":"1001","name":"Ann Lee"}'
     api /students/1/mandates --json '{"service":"speech","school_id":1,"weekly_minutes":60,"first_week":"2026-09-07","last_week":"2026-09-14"}'
     api /schools/1/closures/2026-09-07 -X PUT
-    api /sessions --json '{"student_id":1,"service":"speech","date":"2026-09-08","minutes":30}'
-    api /sessions --json '{"student_id":1,"service":"speech","date":"2026-09-15","minutes":10,"makeup_for":"2026-09-07"}'
+    api /sessions --json '{"student_id":1,"service":"speech","date":"2026-09-08","start":"09:00","minutes":30}'
+    api /sessions --json '{"student_id":1,"service":"speech","date":"2026-09-15","start":"09:00","minutes":10,"makeup_for":"2026-09-07"}'
     api '/shortfalls.csv?school_id=1&service=speech'
     api /students/1/parents --json '{"email":"pat@example.com"}'
     curl -s 127.0.0.1:8080/parents/code --json '{"email":"pat@example.com"}'
@@ -50,7 +50,7 @@ named by its Monday.
 | Anyone | `POST /parents/token` | `email`, `code`. Returns a bearer `token` |
 | Parent | `DELETE /parents/token` | Signs out |
 | Parent or staff | `GET /students`, `/weeks`, `/sessions` | A parent gets only their own children's |
-| Therapist | `POST /sessions` | `student_id`, `service`, `date`, `minutes`, and for a makeup, the week `makeup_for` |
+| Therapist | `POST /sessions` | `student_id`, `service`, `date`, `start` as `HH:MM`, `minutes`, and for a makeup, the week `makeup_for` |
 | Therapist | `DELETE /sessions/:id` | Removes a mistaken entry |
 | Therapist | `GET /schools`, `/schools/:id/closures`, `/services`, `/students/:id/mandates` | |
 | Coordinator | `GET /shortfalls`, `/shortfalls.csv` | The weeks that ended short |

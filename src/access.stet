@@ -422,6 +422,7 @@ pub data SessionRow is Row {
   school_id: Int,
   service: Text,
   date: Date,
+  start: Text?,
   minutes: Int,
   makeup_for: Date?,
   week: Date,
@@ -436,8 +437,8 @@ pub fn visible_sessions(viewer: Viewer, filter: Filter) -> db_query.Query {
 
 fn sessions_table(take rule: Filter) -> db_query.Table {
   rows: sql.Rows<SessionRow> = """
-    select session.id, student_id, school_id, service, date, minutes, makeup_for, week,
-      account.name as logged_by
+    select session.id, student_id, school_id, service, date, to_char(start, 'HH24:MI') as start,
+      minutes, makeup_for, week, account.name as logged_by
     from {Sessions.rows()}
       join {Ledger.rows()} using (student_id, service, week)
       join {Accounts.rows()} on account.id = session.logged_by
@@ -450,6 +451,7 @@ fn sessions_table(take rule: Filter) -> db_query.Table {
       column("school_id", :int),
       column("service", :text),
       column("date", :date),
+      column("start", :text),
       column("minutes", :int),
       column("makeup_for", :date),
       column("week", :date),

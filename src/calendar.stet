@@ -1,5 +1,6 @@
-// Days and weeks. A week runs from Monday to Sunday, and school is open from Monday to Friday.
-import time { Date }
+// Days, weeks and times of day. A week runs from Monday to Sunday, and school is open from Monday
+// to Friday.
+import time { Date, TimeOfDay }
 
 // Postgres has no year 0.
 pub type Day = Date where it.year >= 1, "can't be in the year 0"
@@ -38,4 +39,32 @@ pub fn open_days(week: Week, closures: [Day]) -> OpenDays {
   })
 
   [0, 1, 2, 3, 4].count(offset => not closures.any(day => time.days_between(week, day) == offset))
+}
+
+// Clock changes are ignored, so every day has this many.
+pub const minutes_in_day = 24 * 60
+
+pub type MinuteOfDay = Int where 0 <= it < minutes_in_day
+
+// A time on the district's clock, which is written as HH:MM. `minute` counts from midnight.
+pub data ClockTime { minute: MinuteOfDay }
+
+pub ClockTime is Shown {
+  fn text(self) -> Text { "{(@minute / 60).zero_pad(2)}:{(@minute % 60).zero_pad(2)}" }
+}
+
+pub ClockTime is FromText {
+  misfit = "must be a time from 00:00 to 23:59, as HH:MM"
+
+  fn read(text: Str) -> ClockTime? {
+    if text.size == "HH:MM".size { clock_time(text) } else { none }
+  }
+
+  // Postgres adds the seconds, which are always zero.
+  fn read_saved(text: Str) -> ClockTime? { clock_time(text) }
+}
+
+fn clock_time(text: Str) -> ClockTime? {
+  parsed = try TimeOfDay.parse(text)
+  ClockTime { minute: Int(parsed.hour) * 60 + parsed.minute }
 }

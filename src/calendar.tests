@@ -28,3 +28,11 @@ test "a range of weeks may be backward, or end in the last week there is" {
   expect weeks(on("2027-02-08"), on("2027-02-01")).is_empty()
   expect weeks(on("9999-12-20"), on("9999-12-27")) == [on("9999-12-20"), on("9999-12-27")]
 }
+
+test "each minute of the day is written as HH:MM, and read back" {
+  for minute in 0..minutes_in_day {
+    expect ClockTime.read("{ClockTime { minute }}") == ClockTime { minute }
+  }
+
+  expect "{ClockTime { minute: 545 }}" == "09:05" and "{ClockTime { minute: 1439 }}" == "23:59"
+}

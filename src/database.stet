@@ -221,5 +221,20 @@ pub Migrations is db.Schema {
     // Otherwise a shortfall could be hidden by rewriting a mandate along with its weeks.
     db_rules.on_update("mandate_is_never_changed", "mandate", "false"),
     db_rules.on_delete("mandate_is_never_deleted", "mandate", "false"),
+    // It's null for the sessions that were already stored.
+    db.step(
+      "add_session_start",
+      """
+        alter table session
+          add column start time,
+          add constraint session_fits_in_its_day
+            check (extract(second from start) = 0
+              and date + start + minutes * interval '1 minute' <= date + 1) not valid
+        """,
+    ),
+    db.step(
+      "check_session_start",
+      "alter table session validate constraint session_fits_in_its_day",
+    ),
   ]
 }

@@ -119,6 +119,18 @@ test "the database refuses to lose a week of a mandate, or to rewrite the mandat
   })
 }
 
+test "the database refuses a session that runs past midnight, or starts within a minute" {
+  with_server(() => {
+    _ = log(admin(), enroll_with_mandate("ann"), "2027-02-02", 30)
+    expect_refused([
+      ("update session set start = '23:31'", "session_fits_in_its_day"),
+      ("update session set start = '24:00'", "session_fits_in_its_day"),
+      ("update session set start = '09:00:30'", "session_fits_in_its_day"),
+    ])
+    expect refusal(["update session set start = '23:30'"]) == ""
+  })
+}
+
 // ## Upgrading
 
 // The first release had this many, and none that tied the ledger to the mandates.

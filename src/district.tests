@@ -107,12 +107,14 @@ pub fn log(
   minutes: Int,
   service: Str = "speech",
   makeup_for: Str? = none,
+  start: Str = "09:00",
 ) -> Reply {
   body = json.object()
     .put("makeup_for", makeup_for)
     .put("student_id", student_id)
     .put("service", service)
     .put("date", date)
+    .put("start", start)
     .put("minutes", minutes)
   therapist.post("/sessions", body.finish())
 }
@@ -123,6 +125,20 @@ pub fn enroll_with_mandate(name: Str) -> Int {
   student_id = enroll(name)
   expect mandate(student_id, open_school("{name}'s school"), 60).status() == 201
   student_id
+}
+
+// Returns Ann, number 1001, who is owed 60 minutes of speech at Elm in each of three weeks that
+// have ended, from 2026-09-07 to 2026-09-21.
+pub fn ann_in_september() -> Int {
+  ann = admin().post("/students", `{"number":"1001","name":"Ann"}`).int_at("id")
+  expect mandate(ann, open_school("Elm"), 60, "speech", "2026-09-07", "2026-09-21").status() == 201
+  ann
+}
+
+// Returns the field that a 400 names.
+pub fn bad_field(reply: Reply) -> Text {
+  expect reply.status() == 400
+  reply.text_at("field")
 }
 
 pub fn link_parent(student_id: Int, email: Str) -> Reply {

@@ -1,13 +1,20 @@
 // The ledger's arithmetic, for one child and one service. Nothing here uses the database.
 import json { Json }
 import sql { Row }
-import ./calendar { Day, OpenDays, Week, is_in_week, week_of }
+import ./calendar { ClockTime, Day, OpenDays, Week, is_in_week, week_of }
 
 // No session is longer than a day, and no mandate asks for more than a week has.
 pub type SessionMinutes = Int where 1 <= it <= 24 * 60
 pub type WeeklyMinutes = Int where 0 <= it <= 7 * 24 * 60
 
-pub data Session { date: Day, minutes: SessionMinutes, makeup_for: Week? = none }
+// `start` is none for a session that was stored before starts were recorded.
+pub data Session {
+  date: Day,
+  start: ClockTime? = none,
+  minutes: SessionMinutes,
+  makeup_for: Week? = none,
+}
+
 pub Session is Row
 
 // Where one week stands. `uncredited` is what its makeups gave beyond its shortfall.
@@ -73,6 +80,10 @@ pub fn Session.week(self) -> Week {
   claim if @makeup_for is some(named) { result == named } else { is_in_week(@date, result) }
 
   @makeup_for else week_of(@date)
+}
+
+pub fn ends_by_midnight(start: ClockTime, length: SessionMinutes) -> Bool {
+  start.minute + length <= calendar.minutes_in_day
 }
 
 pub type MakeupRefusal = week_not_over | no_shortfall

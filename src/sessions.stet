@@ -6,7 +6,7 @@ import server/http { Created }
 import server/row_ids { Id }
 import server/verbs { Verbs }
 import ./access { Sessions, Therapist }
-import ./calendar { Day, Week }
+import ./calendar { ClockTime, Day, Week }
 import ./inputs { Service }
 import ./ledger { Key }
 import ./local_time
@@ -21,6 +21,7 @@ data NewSession is Json {
   student_id: Int,
   service: Service,
   date: Day,
+  start: ClockTime,
   minutes: SessionMinutes,
   makeup_for: Week? = none,
 }
@@ -29,7 +30,17 @@ data NewSession is Json {
 data Logged is Json { id: Id<Sessions>, week: Week, balance: Balance }
 
 fn log_session(staff: Therapist, edit tx: Tx, new: NewSession) -> Created<Logged> {
-  session = Session { date: new.date, minutes: new.minutes, makeup_for: new.makeup_for }
+  if not minutes.ends_by_midnight(new.start, new.minutes) {
+    fail error.with_field(error.bad_request("a session has to end by midnight"), "start")
+  }
+
+  session = Session {
+    date: new.date,
+    start: new.start,
+    minutes: new.minutes,
+    makeup_for: new.makeup_for,
+  }
+
   key = Key { student_id: new.student_id, service: new.service, week: session.week() }
   error.check(session.date <= local_time.today(), "that day hasn't come yet", code: "future_date")
   line = ledger.find(edit tx, key)
@@ -39,9 +50,9 @@ fn log_session(staff: Therapist, edit tx: Tx, new: NewSession) -> Created<Logged
   // The only conflict that there can be is with the index makeup_logged_once.
   id = tx.execute_one<Id<Sessions>>("""
     insert into {access.sessions_to_change(staff)}
-      (student_id, service, week, date, minutes, makeup_for, logged_by)
-    values ({key.student_id}, {key.service}, {key.week}, {session.date}, {session.minutes},
-      {session.makeup_for}, {access.account_id(staff)})
+      (student_id, service, week, date, start, minutes, makeup_for, logged_by)
+    values ({key.student_id}, {key.service}, {key.week}, {session.date}, {session.start},
+      {session.minutes}, {session.makeup_for}, {access.account_id(staff)})
     on conflict do nothing returning id
     """)
     else fail error.conflict("that makeup has already been logged", code: "already_logged")

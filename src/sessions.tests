@@ -2,8 +2,8 @@ import keys { KeyChecks }
 import tasks
 import server/scenarios
 import ./district {
-  admin, close, enroll, enroll_with_mandate, fake_keys, hire, log, mandate, open_school, weekly,
-  with_server,
+  admin, ann_in_september, bad_field, close, enroll, enroll_with_mandate, fake_keys, hire, listed,
+  log, mandate, open_school, weekly, with_server,
 }
 
 with scenarios, Keys, KeyChecks = fake_keys()
@@ -34,6 +34,34 @@ test "a session that couldn't count toward a week, or hasn't happened, is refuse
     expect log(tess, ann, "2027-03-02", 30).text_at("code") == "future_date"
     for given in [0, -30, 1441] { expect log(tess, ann, "2027-02-02", given).status() == 400 }
     expect weekly(ann, "delivered") == "0 0 0 0"
+  })
+}
+
+test "a session needs a start, exactly as HH:MM, and has to end by midnight" {
+  with_server(() => {
+    (tess, ann) = (hire("tess", "therapist"), ann_in_september())
+    for start in ["9:00", "24:00", "09:60", "09:00:00", "", " 9:00", "+9:00", "09.00", "09:00Z"] {
+      expect bad_field(log(tess, ann, "2026-09-08", 30, start: start)) == "start"
+    }
+
+    for start in ["", `,"start":null`, `,"start":540`] {
+      body = `{"student_id":1,"service":"speech","date":"2026-09-08","minutes":30` + start + `}`
+      expect bad_field(tess.post("/sessions", body)) == "start"
+    }
+
+    expect bad_field(log(tess, ann, "2026-09-08", 31, start: "23:30")) == "start"
+    expect log(tess, ann, "2026-09-08", 30, start: "23:30").status() == 201
+    expect log(tess, ann, "2026-09-09", 1440, start: "00:00").status() == 201
+    expect listed(tess.get("/sessions"), "start") == "23:30 00:00"
+  })
+}
+
+// The scene begins at 09:00 on that day.
+test "a session later today isn't in the future" {
+  with_server(() => {
+    ann = enroll("ann")
+    _ = mandate(ann, open_school("Elm"), 60, last_week: "2027-03-01")
+    expect log(admin(), ann, "2027-03-01", 1, start: "23:59").status() == 201
   })
 }
 

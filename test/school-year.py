@@ -69,7 +69,7 @@ def enroll(school, number):
 
 
 def give_therapy(student):
-    session = {"student_id": student, "service": "speech"}
+    session = {"student_id": student, "service": "speech", "start": "09:00"}
     call("POST", "/sessions", session | {"date": day(0, 1), "minutes": 20})
     call("POST", "/sessions", session | {"date": day(2), "minutes": 45, "makeup_for": day(1)})
 
