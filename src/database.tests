@@ -174,3 +174,51 @@ test "the server won't start on a ledger in which a shortfall has already been h
     expect since.log_lines().any(line => line.contains(rule))
   })
 }
+
+// The last release in which sessions had no starts had this many.
+const steps_before_starts = 27
+
+// The database checks its rules after each statement, so one adds the rows that depend on each
+// other.
+const rows_before_starts: List<Sql> = [
+  "insert into school values (1, 'Elm')",
+  "insert into student values (1, '1001', 'Ann')",
+  """
+    with plan as (insert into mandate values (1, 1, 'speech', 1, 60, '2026-09-07', '2026-09-21', 1)),
+      weeks as (insert into ledger values
+        (1, 'speech', '2026-09-07', 1, 60, 5, 60, 0, 15, 0, 45),
+        (1, 'speech', '2026-09-14', 1, 60, 5, 60, 60, 0, 0, 0),
+        (1, 'speech', '2026-09-21', 1, 60, 5, 60, 0, 0, 0, 60))
+    insert into session (student_id, service, date, minutes, makeup_for, week, logged_by) values
+      (1, 'speech', '2026-09-15', 30, null, '2026-09-14', 1),
+      (1, 'speech', '2026-09-15', 30, null, '2026-09-14', 1),
+      (1, 'speech', '2026-09-22', 15, '2026-09-07', '2026-09-07', 1)
+    """,
+]
+
+test "sessions from before starts still count and overlap nothing, but a makeup can't be repeated" {
+  with_old_database(steps_before_starts, rows_before_starts, () => {
+    start([])
+    expect becomes_true(20s, () => anonymous().get("/healthz").end is :status(200))
+    stored = admin().get("/sessions")
+    expect stored.int_at("items.size") == 3
+    for at in 0..3 { expect stored.json_at("items.{at}.start") == "null" }
+    expect weekly(1, "delivered") == "0 60 0" and weekly(1, "credited") == "15 0 0"
+    expect weekly(1, "shortfall") == "45 0 60"
+
+    repeat = log(admin(), 1, "2026-09-22", 15, makeup_for: "2026-09-07")
+    expect repeat.status() == 409 and repeat.text_at("code") == "already_logged"
+    expect log(admin(), 1, "2026-09-15", 30).status() == 201
+    expect weekly(1, "delivered") == "0 90 0"
+
+    // Each of these differs from the stored makeup in one way.
+    expect log(admin(), 1, "2026-09-22", 14, makeup_for: "2026-09-07").status() == 201
+    expect log(admin(), 1, "2026-09-23", 15, makeup_for: "2026-09-07").status() == 201
+    expect log(admin(), 1, "2026-09-22", 15, start: "00:00").status() == 201
+
+    expect admin().delete("/sessions/3").status() == 204
+    expect log(admin(), 1, "2026-09-22", 15, makeup_for: "2026-09-07", start: "10:00").status()
+      == 201
+    expect weekly(1, "credited") == "44 0 0"
+  })
+}

@@ -1,6 +1,6 @@
 import keys { KeyChecks }
 import tasks
-import server/scenarios
+import server/scenarios { Reply }
 import ./district {
   admin, ann_in_september, bad_field, close, enroll, enroll_with_mandate, fake_keys, hire, listed,
   log, mandate, open_school, weekly, with_server,
@@ -186,5 +186,78 @@ test "whatever fails, a makeup that's retried under its key is credited once" {
     _ = simulate(() => log(tess, ann, "2027-02-09", 70, makeup_for: "2027-02-01"))
     expect log(tess, ann, "2027-02-09", 70, makeup_for: "2027-02-01").status() == 201
     expect weekly(ann, "credited") == "60 0 0 0" and weekly(ann, "uncredited") == "10 0 0 0"
+  })
+}
+
+// ## Counting each minute once
+
+fn is_already_logged(reply: Reply) -> Bool {
+  reply.status() == 409 and reply.text_at("code") == "already_logged"
+}
+
+test "one hour can't be entered for several weeks" {
+  with_server(() => {
+    (tess, ann) = (hire("tess", "therapist"), ann_in_september())
+    expect log(tess, ann, "2026-09-22", 60, makeup_for: "2026-09-07").status() == 201
+    expect is_already_logged(log(tess, ann, "2026-09-22", 60, makeup_for: "2026-09-14"))
+    expect is_already_logged(log(tess, ann, "2026-09-22", 60))
+
+    report = admin().get("/shortfalls")
+    expect listed(report, "week") == "2026-09-14 2026-09-21"
+    expect listed(report, "shortfall") == "60 60"
+    expect listed(tess.get("/sessions"), "start") == "09:00"
+  })
+}
+
+test "makeups that differ only in their starts all count, until the week is full" {
+  with_server(() => {
+    (tess, ann) = (hire("tess", "therapist"), ann_in_september())
+    week: Str = "2026-09-07"
+    for start in ["09:00", "09:15"] {
+      expect log(tess, ann, "2026-09-22", 15, makeup_for: week, start: start).status() == 201
+    }
+
+    expect weekly(ann, "credited") == "30 0 0" and weekly(ann, "shortfall") == "30 60 60"
+    expect log(tess, ann, "2026-09-22", 30, makeup_for: week, start: "09:30").status() == 201
+    again = log(tess, ann, "2026-09-22", 30, makeup_for: week, start: "09:30")
+    expect again.status() == 409 and again.text_at("code") == "no_shortfall"
+  })
+}
+
+test "a session can't share a minute with another therapist's, until that one is removed" {
+  with_server(() => {
+    (tess, tom, ann) = (hire("tess", "therapist"), hire("tom", "therapist"), ann_in_september())
+    first = log(tess, ann, "2026-09-15", 30, start: "10:00").int_at("id")
+    for (given, start) in [(30, "10:29"), (31, "09:30"), (5, "10:10"), (120, "09:00")] {
+      expect is_already_logged(log(tom, ann, "2026-09-15", given, start: start))
+    }
+
+    expect log(tom, ann, "2026-09-15", 30, start: "09:30").status() == 201
+    expect weekly(ann, "delivered") == "0 60 0"
+
+    expect tess.delete("/sessions/{first}").status() == 204
+    expect log(tom, ann, "2026-09-15", 30, start: "10:29").status() == 201
+  })
+}
+
+test "children and services may share a time, but of entries that race for one, just one counts" {
+  with_server(() => {
+    (tess, ann, ben) = (hire("tess", "therapist"), ann_in_september(), enroll("ben"))
+    _ = mandate(ann, 1, 60, "occupational", "2026-09-07", "2026-09-21")
+    _ = mandate(ben, 1, 60, "speech", "2026-09-07", "2026-09-21")
+    for (student_id, service) in [(ann, "speech"), (ann, "occupational"), (ben, "speech")] {
+      expect log(tess, student_id, "2026-09-08", 30, service).status() == 201
+    }
+
+    // Each counts toward a different week, so no two of them write the same line of the ledger.
+    weeks: List<Text?> = [none, "2026-09-07", "2026-09-14"]
+    replies = simulate(only: [], () => tasks.map_index(3, at => {
+      log(tess, ann, "2026-09-22", 30, makeup_for: weeks[at], start: "11:00")
+    }))
+
+    expect replies.count(reply => reply.status() == 201) == 1
+    expect replies.count(is_already_logged) == 2
+    short = listed(admin().get("/shortfalls?student_id={ann}&service=speech"), "shortfall")
+    expect short.words().filter_map(word => word.to_int()).sum() == 120
   })
 }
