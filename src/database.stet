@@ -8,6 +8,16 @@ import server/members_sql
 
 pub type Migrations {}
 
+// A session with no start makes each comparison null, so it overlaps nothing.
+const overlaps_no_session: Literal = """
+  not exists (
+    select 1 from session other
+    where other.student_id = new.student_id and other.service = new.service
+      and other.date = new.date and other.id <> new.id
+      and other.start - new.start < new.minutes * interval '1 minute'
+      and new.start - other.start < other.minutes * interval '1 minute')
+  """
+
 pub Migrations is db.Schema {
   steps = [
     db.app_id("8ec0ce034ecc76c2"),
@@ -236,5 +246,11 @@ pub Migrations is db.Schema {
       "check_session_start",
       "alter table session validate constraint session_fits_in_its_day",
     ),
+    db.step(
+      "index_session_by_day",
+      "create index concurrently if not exists session_by_day on session (student_id, service, date)",
+    ),
+    db_rules.on_insert("new_session_overlaps_none", "session", overlaps_no_session),
+    db_rules.on_update("moved_session_overlaps_none", "session", overlaps_no_session),
   ]
 }

@@ -131,6 +131,27 @@ test "the database refuses a session that runs past midnight, or starts within a
   })
 }
 
+test "the database refuses two sessions that share a minute of one child's service" {
+  with_server(() => {
+    ann = enroll_with_mandate("ann")
+    _ = log(admin(), ann, "2027-02-09", 30, start: "23:00")
+    _ = log(admin(), ann, "2027-02-09", 30, makeup_for: "2027-02-01", start: "23:30")
+    _ = log(admin(), ann, "2027-02-10", 30, start: "23:10")
+    expect_refused([
+      ("update session set start = '23:01' where id = 1", "moved_session_overlaps_none"),
+      ("update session set start = '23:29' where id = 2", "moved_session_overlaps_none"),
+      ("update session set date = '2027-02-09' where id = 3", "moved_session_overlaps_none"),
+    ])
+
+    // Its week is settled too, so no other rule is broken.
+    expect refusal([
+      "insert into session (student_id, service, date, start, minutes, week, logged_by) values (1, 'speech', '2027-02-09', '23:59', 1, '2027-02-08', 1)",
+      "update ledger set delivered = 61 where week = '2027-02-08'",
+    ]).contains("new_session_overlaps_none")
+    expect weekly(ann, "shortfall") == "30 0 60 60"
+  })
+}
+
 // ## Upgrading
 
 // The first release had this many, and none that tied the ledger to the mandates.

@@ -4,8 +4,8 @@ import keys { KeyChecks }
 import time { Date }
 import server/scenarios { Reply, TestClient, kill, move_clock, start }
 import ./district {
-  admin, close, confirmed_parent, enroll, fake_keys, link_parent, listed, log, mandate, open_school,
-  with_server,
+  admin, bad_field, close, confirmed_parent, enroll, fake_keys, link_parent, listed, log, mandate,
+  open_school, with_server,
 }
 
 with scenarios, Keys, KeyChecks = fake_keys()
@@ -18,6 +18,7 @@ with scenarios, Keys, KeyChecks = fake_keys()
 type Which = Int where 0 <= it <= 1
 type WeekNumber = Int where 0 <= it <= 4
 type DayNumber = Int where 0 <= it <= 34
+type MinuteNumber = Int where 0 <= it < 1440
 type FewMinutes = Int where 1 <= it <= 90
 type FewWeekly = Int where 0 <= it <= 90
 
@@ -29,7 +30,15 @@ const service_names: List<Text> = ["occupational", "speech"]
 
 data Care { student: Which, service: Which }
 data Plan { care: Care, school: Which, weekly: FewWeekly, ends: (WeekNumber, WeekNumber) }
-data Visit { care: Care, day: DayNumber, minutes: FewMinutes, makeup_for: WeekNumber? = none }
+
+data Visit {
+  care: Care,
+  day: DayNumber,
+  start: MinuteNumber = 540,
+  minutes: FewMinutes,
+  makeup_for: WeekNumber? = none,
+}
+
 data DayOff { school: Which, day: DayNumber }
 data Link { parent: Which, student: Which }
 
@@ -86,6 +95,7 @@ data SeenSession is Json {
   service: Text,
   week: Text,
   date: Text,
+  start: Text,
   minutes: Int,
   makeup_for: Text?,
 }
@@ -95,9 +105,16 @@ fn date_of(day: Int) -> Text {
   "{date}"
 }
 
+fn time_of(minute: Int) -> Text { "{(minute / 60).zero_pad(2)}:{(minute % 60).zero_pad(2)}" }
+
 fn Plan.first(self) -> Int { min(@ends.0, @ends.1) }
 fn Plan.last(self) -> Int { max(@ends.0, @ends.1) }
 fn Visit.week(self) -> WeekNumber { @makeup_for else (@day / 7) }
+fn Visit.taken(self) -> Set<Int> { Set.of(List.filled_by(@minutes, at => @start + at)) }
+
+fn Visit.shares_a_minute(self, other: Visit) -> Bool {
+  @care == other.care and @day == other.day and @taken().has_any(other.taken())
+}
 
 // Returns none if no plan covers that week.
 fn Model.week(self, care: Care, week: Int) -> SeenWeek? {
@@ -143,7 +160,10 @@ fn Model.refusals(self, visit: Visit) -> List<Text> {
   if visit.makeup_for is some(named) {
     if named >= visit.day / 7 { reasons.push("week_not_over") }
     if week?.shortfall == some(0) { reasons.push("no_shortfall") }
-    if @visits.any(((_, earlier)) => earlier == visit) { reasons.push("already_logged") }
+  }
+
+  if reasons.is_empty() and @visits.any(((_, earlier)) => earlier.shares_a_minute(visit)) {
+    reasons.push("already_logged")
   }
 
   reasons
@@ -165,9 +185,10 @@ fn Model.act(edit self, action: Action) {
       @plans.push(plan)
     }
     :visit(visit) => @log(visit)
-    // Two visits seldom pick the same week by chance, and a full week or a repeat takes two.
+    // Two visits seldom pick the same week by chance, and a full week takes two.
     :make_up_latest(given) => if @visits.last() is some((_, latest)) {
-      @log(Visit { care: latest.care, day: @today, minutes: given, makeup_for: latest.week() })
+      next = (latest.start + latest.minutes) % 1440
+      @log(Visit { ..latest, day: @today, start: next, minutes: given, makeup_for: latest.week() })
     }
     :toggle(off) => if @days_off.find(off) is some(at) {
       expect admin().delete("/schools/{off.school + 1}/closures/{date_of(off.day)}").status() == 204
@@ -205,9 +226,12 @@ fn Model.act(edit self, action: Action) {
 fn Model.log(edit self, visit: Visit) {
   service = service_names[visit.care.service]
   named = visit.makeup_for.map(week => date_of(week * 7))
-  reply = log(admin(), visit.care.student + 1, date_of(visit.day), visit.minutes, service, named)
+  (date, at) = (date_of(visit.day), time_of(visit.start))
+  reply = log(admin(), visit.care.student + 1, date, visit.minutes, service, named, at)
   refusals = @refusals(visit)
-  if refusals.is_empty() {
+  if visit.taken().has(1440) {
+    expect bad_field(reply) == "start"
+  } else if refusals.is_empty() {
     expect reply.status() == 201
     @visits.push((reply.int_at("id"), visit))
   } else {
@@ -259,6 +283,7 @@ fn Model.sessions(self, choice: Choice) -> List<SeenSession> {
       service: service_names[visit.care.service],
       week: date_of(visit.week() * 7),
       date: date_of(visit.day),
+      start: time_of(visit.start),
       minutes: visit.minutes,
       makeup_for: visit.makeup_for.map(week => date_of(week * 7)),
     })
@@ -338,6 +363,32 @@ fn play(actions: [Action]) {
 test "the ledger agrees with a plain model after every action" (actions: Actions) {
   set_time_limit(5m)
   play(actions)
+}
+
+// Visits that are drawn from a whole history seldom meet, so these crowd into a day's last minutes.
+// Unless they say otherwise, they're all for Bo's occupational therapy, on the same day.
+type LateMinute = Int where 1430 <= it < 1440
+type BriefMinutes = Int where 1 <= it <= 5
+
+data LateVisit {
+  care: Care?,
+  days_later: Which?,
+  start: LateMinute,
+  minutes: BriefMinutes,
+  makeup_for: Which?,
+}
+
+type LateVisits = List<LateVisit> where 8 <= it.size <= 16
+
+test "a session is refused just if one of its minutes has been counted" (visits: LateVisits) {
+  set_time_limit(5m)
+  play(visits.map(late => :visit(Visit {
+    care: late.care else bo_occupational,
+    day: 14 + (late.days_later else 0),
+    start: late.start,
+    minutes: late.minutes,
+    makeup_for: late.makeup_for,
+  })))
 }
 
 // A generated history only meets some of these by chance.
