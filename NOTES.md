@@ -1,10 +1,6 @@
 # Notes
 
 ## Open questions
-- **How can one session that's entered twice be told from two sessions?** It has no start time, so
-  here each entry is a session. An hour that's entered as a makeup for two different weeks, and as an
-  ordinary session too, fills three weeks. Yet a second real makeup is refused if it has the same day,
-  length and week as the first. A start time would settle both.
 - **Should a report be refused if its filter can't match anything?** Here `service=speach`, an unknown
   school, or a `from` that's weeks after `to` gives an empty report, just as if no child were short.
   A misspelled filter name, such as `school=2`, is ignored.
@@ -37,6 +33,9 @@
 4. No missing minute is hidden: a week that got less than it required is in the state report, even
    if nobody logged anything in it.
 5. A parent sees nothing until they have confirmed their address, and never another child's rows.
+6. Among sessions with a start, no minute of a child's day counts twice toward one service, even when
+   entries arrive at the same moment.
+7. Every week that's already stored keeps its figures through an upgrade.
 
 ## Other rules
 - A week runs from Monday to Sunday, and its school days are Monday to Friday.
@@ -56,8 +55,12 @@
 - A session on a closed day or a weekend counts. Extra minutes don't carry over to another week.
 - A makeup has to name a week that's before its own and is still short. It may be given after the
   mandate has ended.
-- A makeup is refused as a duplicate if another has the same student, service, date, minutes and
-  week. Two identical ordinary sessions both count.
+- A session that shares a minute with another of the same student and service gets 409
+  `already_logged`, whoever logged them and whichever weeks they count toward. Any other refusal comes
+  first. One may start just as another ends, and removing a session frees its time.
+- A session that was stored before starts were recorded has a null `start`. It still counts, and
+  overlaps nothing, but a new makeup with the same student, service, date, minutes and week as it
+  gets `already_logged`.
 - A therapist removes only their own sessions, and a coordinator anyone's. A removed session isn't
   kept.
 - A code is only mailed to an address that a coordinator has listed for a child, though every address

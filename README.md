@@ -77,9 +77,13 @@ the database isn't.
 - A session changes only one week. An ordinary one adds all of its minutes to its own week's
   delivered minutes. A makeup adds to the named week's credit, up to the shortfall.
 
-It's also proved that the list of a mandate's weeks has each one from its first to its last, once.
-These proofs stop at the database. Loading a week's facts and saving its result are checked there.
-They take each entry for a separate session, so one that's entered for two weeks counts in both.
+It's also proved that the list of a mandate's weeks has each one from its first to its last, once,
+and that, given the day's sessions that have starts, a new one is found to be already logged exactly
+when it shares a minute with one. These proofs stop at the database. Loading a week's facts and
+saving its result are checked there. Finding the day's sessions is only tested.
+
+The ledger can't tell that a time is false, so one session that's entered under two different times
+counts twice. A session from before starts were recorded has none, and overlaps nothing.
 
 **Proved,** of who sees a child:
 - A parent's token is only made after the library has accepted a code for the same address.
@@ -101,11 +105,13 @@ are only tested. So is that codes are right, expire and work once.
 - Each stored week has exactly the figures that the formulas give for its mandate, closures and
   sessions. So a makeup's minutes are only `uncredited` once the week is full.
 - Each session belongs to exactly one stored week.
+- Among sessions with a start, each ends by midnight, and no two of one child and service share a
+  minute.
 
 It can't tell whether a mandate, a closure or a session is true, and its owner can drop these checks.
-When the server adds one, it checks the stored rows too, and won't start if one fails. If a week was
-changed or deleted by hand, use the older build to enter its terms again, in a mandate for that week
-alone, which works it out anew.
+When the server adds one about weeks, it checks the stored rows too, and won't start if one fails. If
+a week was changed or deleted by hand, use the older build to enter its terms again, in a mandate for
+that week alone, which works it out anew.
 
 **Only tested:**
 - A parent never gets another child's rows. One test tries every route as each of two families. Two
@@ -115,6 +121,8 @@ alone, which works it out anew.
   have two services, plans that end or have no minutes, a week in progress, and restarts.
 - An address that a coordinator can list can also be sent a code, and sign in.
 - A valid session is accepted. One in the future is refused, and so is a makeup for a full week.
+- Of overlapping entries that arrive at once, one is accepted, and the rest get `already_logged`.
+- An upgrade keeps each week's figures, and a makeup from before starts can't be entered again.
 - A report that's sent is complete, and a retried makeup counts once, under crashes and lost replies.
 - Roles, the district's time zone, the CSV's format and simultaneous writes.
 

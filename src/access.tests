@@ -124,10 +124,11 @@ fn set_up_family(name: Str) -> Customer {
   _ = admin().put("/services/physical", "")
   _ = mandate(student_id, school_id, 60)
   _ = close(school_id, "2027-02-05")
+  parent = confirmed_parent(student_id, name)
+
+  // A session can only be logged once, so the parent has to be there to try it first.
   _ = log(therapist, student_id, "2027-02-02", 30)
   _ = log(therapist, student_id, "2027-02-09", 10, makeup_for: "2027-02-01")
-
-  parent = confirmed_parent(student_id, name)
   for path in ["/weeks", "/sessions"] {
     _ = parent.get("{path}?after={parent.get("{path}?limit=1").text_at("next")}")
   }

@@ -252,5 +252,15 @@ pub Migrations is db.Schema {
     ),
     db_rules.on_insert("new_session_overlaps_none", "session", overlaps_no_session),
     db_rules.on_update("moved_session_overlaps_none", "session", overlaps_no_session),
+    // Sessions that have starts are told apart by those.
+    db.step(
+      "limit_only_makeups_without_starts",
+      """
+        drop index makeup_logged_once;
+        create unique index makeup_logged_once
+          on session (student_id, service, makeup_for, date, minutes)
+          where makeup_for is not null and start is null
+        """,
+    ),
   ]
 }

@@ -22,6 +22,15 @@ pub fn find(edit tx: Tx, key: Key) -> Line? {
     """)
 }
 
+// Returns a child's sessions of one service on that day, whoever logged them, and whichever weeks
+// they count toward.
+pub fn sessions_on(edit tx: Tx, student_id: Int, service: Str, date: Day) -> List<Session> {
+  tx.all<Session>("""
+    select * from {access.all_sessions()}
+    where student_id = {student_id} and service = {service} and date = {date}
+    """)
+}
+
 // Writes the line for each of these weeks, in place of any that it had, and returns them.
 pub fn settle(edit tx: Tx, weeks: [Terms]) -> List<Line> {
   closures = load_closures(edit tx, weeks)

@@ -86,6 +86,46 @@ pub fn ends_by_midnight(start: ClockTime, length: SessionMinutes) -> Bool {
   start.minute + length <= calendar.minutes_in_day
 }
 
+spec fn Session.takes_up(self, day: Day, minute: Int) -> Bool {
+  @date == day and @start is some(start) and start.minute <= minute < start.minute + @minutes
+}
+
+// Whether this session would count again what `logged` already does.
+fn Session.repeats(self, logged: Session) -> Bool {
+  claim if @start is not none and logged.start is not none {
+    result == any minute: Int { @takes_up(@date, minute) and logged.takes_up(@date, minute) }
+  }
+
+  if @date != logged.date { return false }
+  if @start is some(ours) and logged.start is some(theirs) {
+    spec later = max(ours.minute, theirs.minute)
+    prove (@takes_up(@date, later) and logged.takes_up(@date, later))
+      == (ours.minute < theirs.minute + logged.minutes and theirs.minute < ours.minute + @minutes)
+    return ours.minute < theirs.minute + logged.minutes and theirs.minute < ours.minute + @minutes
+  }
+
+  // With no start to go by, only an identical makeup is taken for the same session.
+  @makeup_for is not none and @makeup_for == logged.makeup_for and @minutes == logged.minutes
+}
+
+pub fn is_already_logged(new: Session, logged: [Session]) -> Bool {
+  // Whichever weeks they count toward, a session that's let in has its minutes to itself.
+  claim if not result {
+    every day: Day, minute: Int {
+      if new.takes_up(day, minute) {
+        every other in logged { not other.takes_up(day, minute) }
+      }
+    }
+  }
+
+  // No session is turned away unless it repeats one.
+  claim if result {
+    any other in logged { new.repeats(other) }
+  }
+
+  logged.any(other => new.repeats(other))
+}
+
 pub type MakeupRefusal = week_not_over | no_shortfall
 
 // Returns why a makeup given on `date` can't name `week`, which is `shortfall` minutes short.

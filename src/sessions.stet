@@ -3,6 +3,7 @@ import error
 import json { Json }
 import server/db { Tx }
 import server/http { Created }
+import server/row
 import server/row_ids { Id }
 import server/verbs { Verbs }
 import ./access { Sessions, Therapist }
@@ -47,15 +48,18 @@ fn log_session(staff: Therapist, edit tx: Tx, new: NewSession) -> Created<Logged
     else fail error.conflict("no mandate covers that student, service and week", code: "no_mandate")
   if session.makeup_for is some(missed) { check_makeup(session.date, missed, line.balance) }
 
-  // The only conflict that there can be is with the index makeup_logged_once.
-  id = tx.execute_one<Id<Sessions>>("""
+  same_day = ledger.sessions_on(edit tx, key.student_id, key.service, session.date)
+  if minutes.is_already_logged(session, same_day) {
+    fail error.conflict("that time has already been logged", code: "already_logged")
+  }
+
+  id = row.required(tx.execute_one<Id<Sessions>>("""
     insert into {access.sessions_to_change(staff)}
       (student_id, service, week, date, start, minutes, makeup_for, logged_by)
     values ({key.student_id}, {key.service}, {key.week}, {session.date}, {session.start},
       {session.minutes}, {session.makeup_for}, {access.account_id(staff)})
-    on conflict do nothing returning id
-    """)
-    else fail error.conflict("that makeup has already been logged", code: "already_logged")
+    returning id
+    """))
 
   Created(Logged { id, week: key.week, balance: ledger.settle_week(edit tx, key) })
 }

@@ -17,7 +17,7 @@ test "a session is delivered in its own week, for its own student and service" {
     }
 
     expect log(tess, ann, "2027-02-07", 20).text_at("week") == "2027-02-01"
-    for _ in 0..2 { _ = log(tess, ann, "2027-02-08", 35) }
+    for start in ["09:00", "10:00"] { _ = log(tess, ann, "2027-02-08", 35, start: start) }
 
     expect weekly(ann, "service") == "occupational speech occupational speech"
     expect weekly(ann, "delivered") == "0 20 0 70" and weekly(ann, "shortfall") == "60 40 60 0"
@@ -80,10 +80,12 @@ test "a session is removed by its own therapist or a coordinator, and its minute
   })
 }
 
-test "sessions that are logged at the same time all count" {
+test "sessions whose entries arrive at once all count" {
   with_server(() => {
     (tess, ann) = (hire("tess", "therapist"), enroll_with_mandate("ann"))
-    expect tasks.map_index(4, _ => log(tess, ann, "2027-02-02", 10).status()).all(it => it == 201)
+    statuses =
+      tasks.map_index(4, at => log(tess, ann, "2027-02-02", 10, start: "09:{at}0").status())
+    expect statuses.all(it => it == 201)
     expect weekly(ann, "delivered") == "40 0 0 0"
   })
 }
