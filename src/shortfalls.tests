@@ -1,8 +1,8 @@
 import keys { KeyChecks }
 import server/scenarios { Reply, move_clock }
 import ./district {
-  admin, close, enroll, enroll_with_mandate, fake_keys, hire, listed, log, mandate, open_school,
-  with_server, with_server_in,
+  admin, ann_in_september, bad_field, close, confirmed_parent, enroll, enroll_with_mandate,
+  fake_keys, hire, listed, log, mandate, open_school, with_server, with_server_in,
 }
 
 with scenarios, Keys, KeyChecks = fake_keys()
@@ -80,5 +80,58 @@ test "whatever fails, a report that's sent with a 200 has every short week" {
 
     report = simulate(() => admin().get("/shortfalls.csv"))
     if report.end is :status(200) { expect report.body == whole.body }
+  })
+}
+
+// ## Mistyped filters
+
+const report_paths: List<Text> = ["/shortfalls", "/shortfalls.csv"]
+
+// Returns the week of each row of either kind of report.
+fn reported_weeks(path: Str, query: Str) -> Text {
+  report = admin().get("{path}?{query}")
+  expect report.status() == 200
+  if path == "/shortfalls" { return listed(report, "week") }
+  cells_of(report)[1..].map(cells => cells[0]).join(" ")
+}
+
+test "a report is refused if a filter names something that doesn't exist, or its weeks are reversed" {
+  with_server(() => {
+    _ = ann_in_september()
+    for path in report_paths {
+      for (query, field) in [
+        ("service=speach", "service"),
+        ("school_id=999", "school_id"),
+        ("student_id=999", "student_id"),
+        ("school=1", "school"),
+        ("from=2026-09-14&to=2026-09-13", "from"),
+      ] {
+        expect bad_field(admin().get("{path}?{query}")) == field
+      }
+    }
+
+    expect reported_weeks("/shortfalls", "limit=1") == "2026-09-07"
+    next = admin().get("/shortfalls?limit=1").text_at("next")
+    expect reported_weeks("/shortfalls", "after={next}") == "2026-09-14 2026-09-21"
+    expect bad_field(admin().get("/shortfalls.csv?limit=1")) == "limit"
+    expect bad_field(admin().get("/shortfalls.csv?after={next}")) == "after"
+  })
+}
+
+test "a report's filter may be empty or match nothing, and other routes' may name anything" {
+  with_server(() => {
+    pat = confirmed_parent(ann_in_september(), "pat")
+    for path in report_paths {
+      expect reported_weeks(path, "service=occupational") == ""
+      expect reported_weeks(path, "service=") == "2026-09-07 2026-09-14 2026-09-21"
+      expect reported_weeks(path, "from=2026-09-09&to=2026-09-08") == "2026-09-07"
+    }
+
+    for path in ["/weeks", "/sessions"] {
+      for query in ["student_id=999", "service=speach&school=1", "from=2026-09-14&to=2026-09-13"] {
+        reply = pat.get("{path}?{query}")
+        expect reply.status() == 200 and listed(reply, "week") == ""
+      }
+    }
   })
 }
