@@ -50,6 +50,21 @@ data Choice {
   to: DayNumber? = none,
 }
 
+// A filter that names what the district doesn't have, or that the reports don't have.
+type Typo =
+  | student(UnknownId)
+  | school(UnknownId)
+  | service(UnknownService)
+  | stray(StrayName, Text)
+
+type UnknownId = Int where it != 1 and it != 2
+type UnknownService = Text where not it.is_empty() and not service_names.has(it)
+type StrayName = Text where not query_names.has(it)
+
+const query_names: List<Text> = [
+  "student_id", "school_id", "service", "from", "to", "limit", "after",
+]
+
 type Action =
   | plan(Plan)
   | visit(Visit)
@@ -59,6 +74,7 @@ type Action =
   | remove_oldest
   | skip_to(DayNumber)
   | search(Choice)
+  | mistype(Choice, Typo)
   | crash
 
 type Actions = List<Action> where it.size <= 24
@@ -216,6 +232,7 @@ fn Model.act(edit self, action: Action) {
       @today = day
     }
     :search(choice) => @compare(choice)
+    :mistype(choice, typo) => expect_refused_report(choice, typo)
     :crash => {
       kill()
       start([])
@@ -247,6 +264,24 @@ fn Choice.query(self) -> Text {
   if @from is some(day) { terms.push("from={date_of(day)}") }
   if @to is some(day) { terms.push("to={date_of(day)}") }
   terms.join("&")
+}
+
+fn Choice.is_reversed(self) -> Bool { (@from else 0) / 7 > (@to else 34) / 7 }
+
+// The typo takes the place of the choice's own filter of that name.
+fn expect_refused_report(choice: Choice, typo: Typo) {
+  (rest, name, value): (Choice, Text, Text) = match typo {
+    :student(id) => (Choice { ..choice, student: none }, "student_id", "{id}")
+    :school(id) => (Choice { ..choice, school: none }, "school_id", "{id}")
+    :service(given) => (Choice { ..choice, service: none }, "service", given)
+    :stray(stray, given) => (choice, stray, given)
+  }
+
+  query = "{rest.query()}&{name.percent_encode()}={value.percent_encode()}"
+  for path in ["/shortfalls", "/shortfalls.csv"] {
+    field = bad_field(admin().get("{path}?{query}"))
+    expect field == name or (field == "from" and choice.is_reversed())
+  }
 }
 
 // Returns none if the week has no plan, or the choice leaves it out.
@@ -311,10 +346,15 @@ fn Model.compare(self, choice: Choice) {
   expect weeks.sum(week => week.delivered + week.credited + week.uncredited)
     == sessions.sum(session => session.minutes)
 
-  short = @weeks(choice, ended).filter(week => week.shortfall > 0)
-  expect weeks_in(admin().get("/shortfalls?{query}")) == short
-  report = csv.rows(admin().get("/shortfalls.csv?{query}").body, ',')
-  expect report[1..].map(cells => cells.join(",")) == short.map(week => week.report_line())
+  (page, file) = (admin().get("/shortfalls?{query}"), admin().get("/shortfalls.csv?{query}"))
+  if choice.is_reversed() {
+    expect bad_field(page) == "from" and bad_field(file) == "from"
+  } else {
+    short = @weeks(choice, ended).filter(week => week.shortfall > 0)
+    expect weeks_in(page) == short
+    report = csv.rows(file.body, ',')
+    expect report[1..].map(cells => cells.join(",")) == short.map(week => week.report_line())
+  }
 
   for at, parent in @parents {
     own = @links.filter(link => link.parent == at).map(link => link.student + 1).sorted()
@@ -389,6 +429,13 @@ test "a session is refused just if one of its minutes has been counted" (visits:
     minutes: late.minutes,
     makeup_for: late.makeup_for,
   })))
+}
+
+type Searches = List<(Choice, Typo)> where 4 <= it.size <= 8
+
+test "a report has just the rows that were asked for, or names the typo" (searches: Searches) {
+  set_time_limit(5m)
+  play(searches.flat_map(((choice, typo)) => [:search(choice), :mistype(choice, typo)]))
 }
 
 // A generated history only meets some of these by chance.
