@@ -1,9 +1,6 @@
 # Notes
 
 ## Open questions
-- **Should a report be refused if its filter can't match anything?** Here `service=speach`, an unknown
-  school, or a `from` that's weeks after `to` gives an empty report, just as if no child were short.
-  A misspelled filter name, such as `school=2`, is ignored.
 - **Will the state report be opened in a spreadsheet?** Here student numbers are written as they are,
   which suits a program. A spreadsheet drops their leading zeros, and rounds those of 12 digits or
   more. A `'` before them would stop that, but would be in the file.
@@ -36,6 +33,7 @@
 6. Among sessions with a start, no minute of a child's day counts twice toward one service, even when
    entries arrive at the same moment.
 7. Every week that's already stored keeps its figures through an upgrade.
+8. A report is never empty, or wider than asked, because a filter named something that doesn't exist.
 
 ## Other rules
 - A week runs from Monday to Sunday, and its school days are Monday to Friday.

@@ -65,9 +65,14 @@ named by its Monday.
 | Admin | `POST`, `DELETE /accounts/:id/token` | Issues or revokes the account's token |
 
 Weeks, sessions and shortfalls are filtered by `student_id`, `school_id`, `service`, `from` and `to`.
-A list has up to 200 `items`, and its `next` is the following page's `after`. Send a write with an
-`idempotency-key` header to make it safe to retry. `GET /healthz` says that the server is up, even if
-the database isn't.
+A filter with an empty value is no filter. A list has up to 200 `items`, or its `limit`, and its `next`
+is the following page's `after`. Send a write with an `idempotency-key` header to make it safe to
+retry. `GET /healthz` says that the server is up, even if the database isn't.
+
+The two reports refuse a mistyped filter with 400, and name it in `field`. That's a student, school or
+service that the district doesn't have, a `from` whose week is after that of `to`, or a name that the
+route doesn't take. `/shortfalls.csv` takes no `limit` or `after`. The other lists skip an unknown
+name, and are empty for an unknown value.
 
 ## What's proved, checked and tested
 **Proved,** of the calculation of one week from its mandate, closures and sessions:
@@ -119,6 +124,7 @@ that week alone, which works it out anew.
 - The report has just the weeks that ended short, and the right figures for each. The CSV, the lists,
   their filters and each parent's view are compared with a plain model on generated histories, which
   have two services, plans that end or have no minutes, a week in progress, and restarts.
+- A report with a mistyped filter is refused, for generated ids, services, names and dates.
 - An address that a coordinator can list can also be sent a code, and sign in.
 - A valid session is accepted. One in the future is refused, and so is a makeup for a full week.
 - Of overlapping entries that arrive at once, one is accepted, and the rest get `already_logged`.

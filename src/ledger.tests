@@ -279,7 +279,11 @@ fn expect_refused_report(choice: Choice, typo: Typo) {
 
   query = "{rest.query()}&{name.percent_encode()}={value.percent_encode()}"
   for path in ["/shortfalls", "/shortfalls.csv"] {
-    field = bad_field(admin().get("{path}?{query}"))
+    reply = admin().get("{path}?{query}")
+    expect reply.status() == 400
+
+    // A value with no name before it has no field to name.
+    field = json.parse(reply.body).at("field").opt_text() else ""
     expect field == name or (field == "from" and choice.is_reversed())
   }
 }

@@ -31,9 +31,8 @@ data NewSession is Json {
 data Logged is Json { id: Id<Sessions>, week: Week, balance: Balance }
 
 fn log_session(staff: Therapist, edit tx: Tx, new: NewSession) -> Created<Logged> {
-  if not minutes.ends_by_midnight(new.start, new.minutes) {
-    fail error.with_field(error.bad_request("a session has to end by midnight"), "start")
-  }
+  fits = minutes.ends_by_midnight(new.start, new.minutes)
+  inputs.check("start", fits, "is too late for the session to end by midnight")
 
   session = Session {
     date: new.date,

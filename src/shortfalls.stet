@@ -1,5 +1,6 @@
 // The weeks that have ended and are still short, for coordinators and the state report.
 import csv
+import error
 import filters
 import server/db { Page }
 import server/db_query
@@ -7,6 +8,7 @@ import server/http
 import server/sheets
 import server/verbs { Verbs }
 import ./access { Coordinator, WeekRow }
+import ./calendar { week_of }
 import ./inputs { Paging }
 import ./local_time
 import ./progress { Search }
@@ -19,25 +21,65 @@ pub fn add_routes(edit router: http.Router<Text>) {
 }
 
 fn shortfalls(coordinator: Coordinator, search: Search) -> db_query.Query {
+  check_search(coordinator, search)
   has_ended = filters.compare("week", :less, :date(local_time.this_week()))
   is_short = filters.compare("shortfall", :greater, :int(0))
   access.district_weeks(coordinator, search.and_also(:all_of([has_ended, is_short])))
 }
 
-fn list_shortfalls(coordinator: Coordinator, search: Search, paging: Paging) -> Page<WeekRow> {
+// An empty report reads as full compliance, so a filter that couldn't match anything is refused.
+// What these find is never deleted, so they needn't share a snapshot with the report.
+fn check_search(coordinator: Coordinator, search: Search) {
+  if search.from is some(first) and search.to is some(last) {
+    inputs.check("from", week_of(first) <= week_of(last), "is in a later week than `to`")
+  }
+
+  if search.student_id is some(id) {
+    students = access.students_to_change(coordinator)
+    student = db.one<Int>("select id from {students} where id = {id}")
+    _ = error.check_field("student_id", student, "isn't a student")
+  }
+
+  if search.school_id is some(id) {
+    schools = access.schools_to_change(coordinator)
+    school = db.one<Int>("select id from {schools} where id = {id}")
+    _ = error.check_field("school_id", school, "isn't a school")
+  }
+
+  if search.service is some(name) {
+    services = access.services_to_change(coordinator)
+    service = db.one<Text>("select name from {services} where name = {name}")
+    _ = error.check_field("service", service, "isn't a service")
+  }
+}
+
+fn list_shortfalls(
+  coordinator: Coordinator,
+  request: http.Request,
+  search: Search,
+  paging: Paging,
+) -> Page<WeekRow> {
+  inputs.check_query_names(request, progress.search_names + inputs.paging_names)
   shortfalls(coordinator, search).page<WeekRow>(paging.page())
 }
 
 // The file is built in full before any of it is sent, so a failure can't leave a report that looks
 // complete and isn't.
-fn download_shortfalls(coordinator: Coordinator, search: Search) -> http.Response {
+fn download_shortfalls(
+  coordinator: Coordinator,
+  request: http.Request,
+  search: Search,
+) -> http.Response {
+  inputs.check_query_names(request, progress.search_names)
+  query = shortfalls(coordinator, search)
+
   var sheet = csv.Writer.for_people(',')
   sheet.write_row([
     "week", "school", "student_number", "student_name", "service", "weekly_minutes", "open_days",
     "required", "delivered", "credited", "shortfall",
   ])
 
-  db.each_batch(shortfalls(coordinator, search).select<WeekRow>(), rows => {
+  db.each_batch(query.select<WeekRow>(), rows => {
     for row in rows {
       sheet.write_row([
         "{row.week}",

@@ -135,3 +135,30 @@ test "a report's filter may be empty or match nothing, and other routes' may nam
     }
   })
 }
+
+test "a report's filter that's spelled oddly is either applied or refused, and never skipped" {
+  with_server(() => {
+    _ = ann_in_september()
+    for path in report_paths {
+      for query in [
+        "%73ervice=occupational", "&&service=occupational&", "student_id=1&to=2026-09-06",
+      ] {
+        expect reported_weeks(path, query) == ""
+      }
+
+      expect admin().get("{path}?=speech").status() == 400
+      for (query, field) in [
+        ("%73ervice=speach", "service"),
+        ("Service=speech", "Service"),
+        ("service+=speech", "service "),
+        ("?service=speech", "?service"),
+        ("service=&service=speach", "service"),
+        ("to=2026-09-07;school_id=999", "to"),
+        ("school=", "school"),
+        ("speech", "speech"),
+      ] {
+        expect bad_field(admin().get("{path}?{query}")) == field
+      }
+    }
+  })
+}
