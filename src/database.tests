@@ -154,6 +154,11 @@ test "the database refuses two sessions that share a minute of one child's servi
 
 // ## Upgrading
 
+fn upgrade() {
+  start([])
+  expect becomes_true(20s, () => anonymous().get("/healthz").end is :status(200))
+}
+
 // The first release had this many, and none that tied the ledger to the mandates.
 const first_release_steps = 20
 
@@ -174,8 +179,7 @@ const first_release_rows: List<Sql> = [
 
 test "a sound ledger from the first release is served as it was" {
   with_old_database(first_release_steps, first_release_rows, () => {
-    start([])
-    expect becomes_true(20s, () => anonymous().get("/healthz").end is :status(200))
+    upgrade()
     expect weekly(1, "shortfall") == "60 30"
     expect refusal(["delete from ledger"]).contains("mandate_has_every_week")
   })
@@ -219,8 +223,7 @@ const rows_before_starts: List<Sql> = [
 
 test "sessions from before starts still count and overlap nothing, but a makeup can't be repeated" {
   with_old_database(steps_before_starts, rows_before_starts, () => {
-    start([])
-    expect becomes_true(20s, () => anonymous().get("/healthz").end is :status(200))
+    upgrade()
     stored = admin().get("/sessions")
     expect stored.int_at("items.size") == 3
     for at in 0..3 { expect stored.json_at("items.{at}.start") == "null" }
@@ -241,5 +244,18 @@ test "sessions from before starts still count and overlap nothing, but a makeup 
     expect log(admin(), 1, "2026-09-22", 15, makeup_for: "2026-09-07", start: "10:00").status()
       == 201
     expect weekly(1, "credited") == "44 0 0"
+  })
+}
+
+test "a stored number or school with a stray space is kept, and the number can be corrected" {
+  strays: List<Sql> = ["update student set number = '1001 '", "update school set name = ' Elm'"]
+  with_old_database(steps_before_starts, rows_before_starts + strays, () => {
+    upgrade()
+    expect admin().get("/students").text_at("items.0.number") == "1001 "
+    expect admin().get("/schools").text_at("items.0.name") == " Elm"
+    expect admin().get("/shortfalls.csv").body.contains(" Elm")
+
+    expect admin().put("/students/1", `{"number":"1001","name":"Ann"}`).status() == 200
+    expect weekly(1, "student_number") == "1001 1001 1001"
   })
 }

@@ -1,6 +1,6 @@
 import keys { KeyChecks }
 import server/scenarios { anonymous }
-import ./district { post_school, fake_keys, with_server }
+import ./district { bad_field, post_school, fake_keys, with_server }
 
 with scenarios, Keys, KeyChecks = fake_keys()
 
@@ -10,5 +10,13 @@ test "a school needs a name of its own, and a caller who is signed in" {
     expect post_school("Elm").text_at("code") == "name_taken"
     expect post_school(" ").status() == 400
     expect anonymous().post("/schools", `{"name":"Oak"}`).status() == 401
+  })
+}
+
+test "a stray space can't split a school in two" {
+  with_server(() => {
+    _ = post_school("Elm")
+    expect bad_field(post_school("Elm ")) == "name"
+    expect post_school("Elm Street").status() == 201
   })
 }
