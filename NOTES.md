@@ -20,8 +20,6 @@
 - **Should a removed session stay on record?** Here it's gone, even from a week that was reported.
 - **Should a coordinator be able to sign a parent out?** Here, taking an address off a child ends its
   access at once, but not its tokens. They work again if it's listed again within their 30 days.
-- **Are "1001" and "1001 " the same student number?** Here numbers and schools' names are compared
-  exactly, so a stray space can enroll a child twice.
 
 ## Rules that must always hold
 1. A week requires the weekly mandate times its open school days, divided by five and rounded up.
@@ -44,6 +42,9 @@
   ten years.
 - A later mandate replaces an earlier one for the weeks that they share, even past ones, and both
   stay on record. One of 0 minutes ends a service.
+- A student's number or a school's name can't begin or end with white space, as Unicode defines it,
+  and is otherwise compared exactly. One that's already stored with some stays as it is. A student's
+  can be corrected, and has to be before their name can.
 - A closure is a whole weekday at one school.
 - A session has 1 to 1,440 minutes and can't be in the future. It's refused if no mandate covers the
   week that it would count toward.

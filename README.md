@@ -125,6 +125,7 @@ that week alone, which works it out anew.
   their filters and each parent's view are compared with a plain model on generated histories, which
   have two services, plans that end or have no minutes, a week in progress, and restarts.
 - A report with a mistyped filter is refused, for generated ids, services, names and dates.
+- A student's number or a school's name with white space at either end is refused.
 - An address that a coordinator can list can also be sent a code, and sign in.
 - A valid session is accepted. One in the future is refused, and so is a makeup for a full week.
 - Of overlapping entries that arrive at once, one is accepted, and the rest get `already_logged`.

@@ -1,6 +1,7 @@
 // Inputs that several routes take.
 import error
 import smtp
+import unicode
 import url
 import server/account
 import server/http
@@ -9,6 +10,9 @@ import server/owned
 pub type Name = Text
   where not it.is_blank() and it.char_count() <= 200,
     "must have 1 to 200 characters, and not be blank"
+
+// A name that tells one record from another, where a stray space would make a second record.
+pub type Identifier = Name where unicode.trim(it) == it, "can't begin or end with white space"
 
 // It has one spelling, so that "Speech" and "speech" can't split a child's minutes between them.
 pub type Service = Text

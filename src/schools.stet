@@ -7,14 +7,14 @@ import server/http { Created }
 import server/row_ids { Id }
 import server/verbs { Verbs }
 import ./access { Coordinator, Schools, Therapist }
-import ./inputs { Name, Paging }
+import ./inputs { Identifier, Paging }
 
 pub fn add_routes(edit router: http.Router<Text>) {
   router.read("GET /schools", list_schools)
   router.change("POST /schools", add_school)
 }
 
-data NewSchool is Json { name: Name }
+data NewSchool is Json { name: Identifier }
 data School is Json, Row { id: Id<Schools>, name: Text }
 
 fn list_schools(staff: Therapist, paging: Paging) -> Page<School> {
