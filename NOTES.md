@@ -1,25 +1,7 @@
 # Notes
 
 ## Open questions
-- **Will the state report be opened in a spreadsheet?** Here student numbers are written as they are,
-  which suits a program. A spreadsheet drops their leading zeros, and rounds those of 12 digits or
-  more. A `'` before them would stop that, but would be in the file.
-- **What becomes of a makeup's minutes beyond the shortfall?** The spec caps the credit, and also
-  has every session count toward one week. Here the session stays with the week that it names, and
-  the rest shows there as `uncredited`. It never moves to another week.
-- **What if a week's shortfall shrinks after its makeup,** by a late entry, a closure or a lower
-  mandate? Here the credit shrinks with it, even to nothing, and comes back if that is undone.
-- **What does a week require if a plan starts or ends in the middle of it?** The spec's formula
-  has no such case, so a mandate covers whole weeks.
-- **Do staff have caseloads or schools of their own?** Here they all work for the whole district.
-- **Is "address" an email address?** It's taken to be one.
-- **May a parent tell how busy the district is?** Ids count upward across the district, so the gaps
-  between their own child's say roughly how many students and sessions there are, though not whose.
-- **Does a child's record ever have to be erased?** No route does that, and the database refuses to
-  delete a mandate or its weeks.
-- **Should a removed session stay on record?** Here it's gone, even from a week that was reported.
-- **Should a coordinator be able to sign a parent out?** Here, taking an address off a child ends its
-  access at once, but not its tokens. They work again if it's listed again within their 30 days.
+None.
 
 ## Rules that must always hold
 1. A week requires the weekly mandate times its open school days, divided by five and rounded up.
@@ -38,8 +20,8 @@
 - A week is shown once it has begun, and is a shortfall only once it has ended.
 - `from` and `to` stand for the whole weeks that they fall in. A makeup is listed under the week that
   it names.
-- A mandate names the school whose closures apply, so a transfer is a new mandate. It covers at most
-  ten years.
+- A mandate names the school whose closures apply, so a transfer is a new mandate. It covers whole
+  weeks, for at most ten years.
 - A later mandate replaces an earlier one for the weeks that they share, even past ones, and both
   stay on record. One of 0 minutes ends a service.
 - A student's number or a school's name can't begin or end with white space, as Unicode defines it,
@@ -54,18 +36,30 @@
 - A session on a closed day or a weekend counts. Extra minutes don't carry over to another week.
 - A makeup has to name a week that's before its own and is still short. It may be given after the
   mandate has ended.
+- A makeup's minutes beyond the shortfall show as `uncredited` in the week that it names, and never
+  move to another.
+- If a week's shortfall shrinks after its makeup, by a late entry, a closure or a lower mandate, the
+  credit shrinks with it, even to nothing. It comes back if that is undone.
 - A session that shares a minute with another of the same student and service gets 409
   `already_logged`, whoever logged them and whichever weeks they count toward. Any other refusal comes
   first. One may start just as another ends, and removing a session frees its time.
 - A session that was stored before starts were recorded has a null `start`. It still counts, and
   overlaps nothing, but a new makeup with the same student, service, date, minutes and week as it
   gets `already_logged`.
+- All staff work for the whole district, with no caseloads or schools of their own.
 - A therapist removes only their own sessions, and a coordinator anyone's. A removed session isn't
-  kept.
+  kept, even if its week was reported.
+- A child's record is never erased.
 - A code is only mailed to an address that a coordinator has listed for a child, though every address
   gets the same reply. It works once, within an hour.
-- An address is ASCII and has a dot in its domain, or it can't be listed. Its case doesn't matter.
+- A parent's address is an email address. It's ASCII and has a dot in its domain, or it can't be
+  listed. Its case doesn't matter.
 - A caller who is neither staff nor a parent sees no child.
 - A parent's token lasts 30 days, and signing out ends all of theirs. A staff token lasts until it's
   replaced or revoked.
-- In the CSV, a cell that a spreadsheet would run as a formula gets a `'` before it.
+- Taking an address off a child ends its access at once, but not its tokens. They work again if it's
+  listed again within their 30 days.
+- Ids count upward across the district, so a parent can tell roughly how many students and sessions
+  there are, though not whose.
+- In the CSV, a cell that a spreadsheet would run as a formula gets a `'` before it. Nothing else
+  is marked, so student numbers are bare.

@@ -74,6 +74,9 @@ service that the district doesn't have, a `from` whose week is after that of `to
 route doesn't take. `/shortfalls.csv` takes no `limit` or `after`. The other lists skip an unknown
 name, and are empty for an unknown value.
 
+The state's program reads the CSV, so student numbers are written bare. To open it in a spreadsheet,
+import the `student_number` column as text, or it loses leading zeros and long numbers are rounded.
+
 ## What's proved, checked and tested
 **Proved,** of the calculation of one week from its mandate, closures and sessions:
 - The week requires the mandate times its open school days, divided by five and rounded up.
