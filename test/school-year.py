@@ -74,6 +74,24 @@ def give_therapy(student):
     call("POST", "/sessions", session | {"date": day(2), "minutes": 45, "makeup_for": day(1)})
 
 
+def outcome(session):
+    try:
+        call("POST", "/sessions", session)
+        return "logged"
+    except urllib.error.HTTPError as refusal:
+        return json.load(refusal).get("code")
+
+
+def fill_a_day(student):
+    """Logs the most sessions that a day can have. Each races with a makeup at the same minute."""
+    for minute in range(24 * 60):
+        session = {
+            "student_id": student, "service": "occupational", "date": day(3),
+            "start": f"{minute // 60:02}:{minute % 60:02}", "minutes": 1}
+        outcomes = in_parallel(outcome, [session, session | {"makeup_for": day(2)}])
+        assert sorted(outcomes) == ["already_logged", "logged"], outcomes
+
+
 def report(query):
     text = timed(f"report of {query}", lambda: call("GET", f"/shortfalls.csv?{query}"))
     return list(csv.DictReader(io.StringIO(text)))
@@ -99,6 +117,10 @@ def run():
     # This is the longest and largest mandate that's allowed.
     timed("ten years", lambda: set_mandate(students[0], school, "occupational", 10_080, 522))
     assert [row["shortfall"] for row in report(f"service=occupational&to={day(1)}")] == ["8064", "10080"]
+
+    timed("a full day", lambda: fill_a_day(students[0]))
+    rows = report(f"service=occupational&from={day(2)}&to={day(3)}")
+    assert sum(int(row["shortfall"]) for row in rows) == 2 * 10_080 - 24 * 60
 
     address = {"email": "pat@example.com"}
     call("POST", f"/students/{students[-1]}/parents", address)
