@@ -25,8 +25,8 @@ None.
 - A later mandate replaces an earlier one for the weeks that they share, even past ones, and both
   stay on record. One of 0 minutes ends a service.
 - A student's number or a school's name can't begin or end with white space, as Unicode defines it,
-  and is otherwise compared exactly. One that's already stored with some stays as it is. A student's
-  can be corrected, and has to be before their name can.
+  and is otherwise compared exactly. Those already stored stay as they are. A student's can be
+  corrected, and a correction that keeps the white space is refused.
 - A closure is a whole weekday at one school.
 - A session has 1 to 1,440 minutes and can't be in the future. It's refused if no mandate covers the
   week that it would count toward.

@@ -65,9 +65,9 @@ named by its Monday.
 | Admin | `POST`, `DELETE /accounts/:id/token` | Issues or revokes the account's token |
 
 Weeks, sessions and shortfalls are filtered by `student_id`, `school_id`, `service`, `from` and `to`.
-A filter with an empty value is no filter. A list has up to 200 `items`, or its `limit`, and its `next`
-is the following page's `after`. Send a write with an `idempotency-key` header to make it safe to
-retry. `GET /healthz` says that the server is up, even if the database isn't.
+A filter with an empty value is no filter. A list has up to `limit` `items`, and at most 200. Its
+`next` is the following page's `after`. Send a write with an `idempotency-key` header to make it safe
+to retry. `GET /healthz` says that the server is up, even if the database isn't.
 
 The two reports refuse a mistyped filter with 400, and name it in `field`. That's a student, school or
 service that the district doesn't have, a `from` whose week is after that of `to`, or a name that the

@@ -98,10 +98,15 @@ fn Session.repeats(self, logged: Session) -> Bool {
 
   if @date != logged.date { return false }
   if @start is some(ours) and logged.start is some(theirs) {
-    spec later = max(ours.minute, theirs.minute)
-    prove (@takes_up(@date, later) and logged.takes_up(@date, later))
-      == (ours.minute < theirs.minute + logged.minutes and theirs.minute < ours.minute + @minutes)
-    return ours.minute < theirs.minute + logged.minutes and theirs.minute < ours.minute + @minutes
+    last_start = max(ours.minute, theirs.minute)
+    first_end = min(ours.minute + @minutes, theirs.minute + logged.minutes)
+
+    // If they share any minute, they share this one.
+    prove if last_start < first_end {
+      @takes_up(@date, last_start) and logged.takes_up(@date, last_start)
+    }
+
+    return last_start < first_end
   }
 
   // With no start to go by, only an identical makeup is taken for the same session.
