@@ -10,10 +10,14 @@ None.
 4. No missing minute is hidden: a week that got less than it required is in the state report, even
    if nobody logged anything in it.
 5. A parent sees nothing until they have confirmed their address, and never another child's rows.
-6. Among sessions with a start, no minute of a child's day counts twice toward one service, even when
-   entries arrive at the same moment.
+6. Among sessions with a start, given or missed, no minute of a child's day counts twice toward one
+   service, even when entries arrive at the same moment.
 7. Every week that's already stored keeps its figures through an upgrade.
 8. A report is never empty, or wider than asked, because a filter named something that doesn't exist.
+9. A week's excused and owed minutes add up to its shortfall, and no more is ever excused than the
+   child missed on that week's open school days.
+10. Recording or removing a missed session never changes a week's required, delivered, credited or
+    short minutes, and never takes a week off the state report.
 
 ## Other rules
 - A week runs from Monday to Sunday, and its school days are Monday to Friday.
@@ -40,15 +44,24 @@ None.
   move to another.
 - If a week's shortfall shrinks after its makeup, by a late entry, a closure or a lower mandate, the
   credit shrinks with it, even to nothing. It comes back if that is undone.
-- A session that shares a minute with another of the same student and service gets 409
-  `already_logged`, whoever logged them and whichever weeks they count toward. Any other refusal comes
-  first. One may start just as another ends, and removing a session frees its time.
+- A session, makeup or missed session that shares a minute with any other of the same student and
+  service gets 409 `already_logged`, whoever logged them and whichever weeks they count toward. Any
+  other refusal comes first. One may start just as another ends, and removing one frees its time.
 - A session that was stored before starts were recorded has a null `start`. It still counts, and
   overlaps nothing, but a new makeup with the same student, service, date, minutes and week as it
   gets `already_logged`.
+- A missed session belongs to the week of its date, and is checked, listed and removed as an ordinary
+  session is. On a weekend, or a day when that week's school is closed, it gets 409 `not_school_day`,
+  which comes after `future_date` and `no_mandate`.
+- If a later closure or transfer closes a missed session's day, it counts for nothing while that
+  lasts. It stays listed, and still takes up its time, since the closure may be taken back.
+- `excused`, `owed` and `unexplained` follow the week as it now stands, so a makeup pays off `owed`
+  first, and may name a week that's wholly excused. Missed minutes don't carry over to another week.
+- In `/owed`, equal totals go by student id, and then by service. Filters pick the weeks before
+  they're totaled, and a page never splits an item.
 - All staff work for the whole district, with no caseloads or schools of their own.
-- A therapist removes only their own sessions, and a coordinator anyone's. A removed session isn't
-  kept, even if its week was reported.
+- A therapist removes only their own sessions, given or missed, and a coordinator anyone's. A removed
+  one isn't kept, even if its week was reported.
 - A child's record is never erased.
 - A code is only mailed to an address that a coordinator has listed for a child, though every address
   gets the same reply. It works once, within an hour.
