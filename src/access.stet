@@ -254,6 +254,19 @@ pub fn sessions_to_change(staff: Therapist) -> sql.Writable<Sessions, sql.Everyo
   Sessions.rows().restrict_to("logged_by = {account_id(staff)}")
 }
 
+pub type MissedSessions {}
+MissedSessions is tables.Shared { name = "missed_session" }
+
+pub MissedSessions is row_ids.Table {
+  Key = Int
+  fn column() -> row_ids.Column { MissedSessions.whole().ids_in("id") }
+}
+
+pub fn missed_to_change(staff: Therapist) -> sql.Writable<MissedSessions, sql.Everyone> {
+  if staff.caller.role >= coordinator_rank { return MissedSessions.rows() }
+  MissedSessions.rows().restrict_to("logged_by = {account_id(staff)}")
+}
+
 // ## The ledger
 // These take no caller, so package.stet lets only ledger.stet use them.
 
@@ -330,6 +343,7 @@ fn query(caller: SignedIn<Text>, name: Str, filter: Filter, order: Str) -> db_qu
     "students" => students_table(rule_for(caller))
     "weeks" => weeks_table(rule_for(caller))
     "sessions" => sessions_table(rule_for(caller))
+    "missed_sessions" => missed_table(rule_for(caller))
     "guardians" => guardians_table()
     else => panic("each table that a query or a relation names is listed here")
   })
@@ -454,6 +468,50 @@ fn sessions_table(take rule: Filter) -> db_query.Table {
       column("start", :text),
       column("minutes", :int),
       column("makeup_for", :date),
+      column("week", :date),
+      column("logged_by", :text),
+    ],
+    rule,
+    relations: [to_guardians("student_id")],
+  )
+}
+
+pub data MissedRow is Json, Row {
+  id: Int,
+  student_id: Int,
+  school_id: Int,
+  service: Text,
+  date: Date,
+  start: Text,
+  minutes: Int,
+  reason: Text,
+  week: Date,
+  logged_by: Text,
+}
+
+pub fn visible_missed(viewer: Viewer, filter: Filter) -> db_query.Query {
+  query(viewer.caller, "missed_sessions", filter, "week,id")
+}
+
+fn missed_table(take rule: Filter) -> db_query.Table {
+  rows: sql.Rows<MissedRow> = """
+    select missed_session.id, student_id, school_id, service, date,
+      to_char(start, 'HH24:MI') as start, minutes, reason, week, account.name as logged_by
+    from {MissedSessions.rows()}
+      join {Ledger.rows()} using (student_id, service, week)
+      join {Accounts.rows()} on account.id = missed_session.logged_by
+    """
+  db_query.table(
+    rows,
+    fields: [
+      column("id", :int),
+      column("student_id", :int),
+      column("school_id", :int),
+      column("service", :text),
+      column("date", :date),
+      column("start", :text),
+      column("minutes", :int),
+      column("reason", :text),
       column("week", :date),
       column("logged_by", :text),
     ],

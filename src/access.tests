@@ -5,7 +5,7 @@ import server/scenarios { TestClient, anonymous }
 import server/two_worlds
 import ./district {
   admin, ask_for_code, close, confirmed_parent, enroll, enroll_with_mandate, fake_keys, hire,
-  link_parent, listed, log, mandate, open_school, send_code, with_server,
+  link_parent, listed, log, mandate, miss, open_school, send_code, with_server,
 }
 
 with scenarios, Keys, KeyChecks = fake_keys()
@@ -22,13 +22,14 @@ test "a parent sees their own child's rows, and no filter or cursor shows anothe
     for student_id in [ann, bo] {
       _ = mandate(student_id, elm, 60, last_week: "2027-02-08")
       for date in ["2027-02-02", "2027-02-09"] { _ = log(admin(), student_id, date, 30) }
+      for date in ["2027-02-03", "2027-02-10"] { _ = miss(admin(), student_id, date) }
     }
 
     (pat, _) = (confirmed_parent(bo, "pat"), confirmed_parent(ann, "sam"))
     _ = link_parent(bo, "another@example.com")
 
     expect listed(pat.get("/students"), "name") == "bo"
-    for path in ["/weeks", "/sessions"] {
+    for path in ["/weeks", "/sessions", "/missed-sessions"] {
       expect anonymous().get(path).status() == 401
       expect listed(pat.get(path), "student_id") == "{bo} {bo}"
       expect listed(pat.get("{path}?school_id={elm}&service=speech"), "student_id") == "{bo} {bo}"
@@ -60,11 +61,13 @@ test "a parent sees each child that they're listed for, until they're taken off"
 // Each scene is played with a secret and without it, and then every route is tried in both. So
 // these catch a count, a cursor or a refusal that gives away what no row does.
 
-// Returns a parent whose child has two weeks at that school, with a session in each.
+// Returns a parent whose child has two weeks at that school, with a session given and one missed
+// in each.
 fn family_at(school_id: Int) -> TestClient {
   bo = enroll("bo")
   _ = mandate(bo, school_id, 60, last_week: "2027-02-08")
   for date in ["2027-02-02", "2027-02-09"] { _ = log(admin(), bo, date, 30) }
+  for date in ["2027-02-03", "2027-02-10"] { _ = miss(admin(), bo, date) }
   confirmed_parent(bo, "pat")
 }
 
@@ -76,7 +79,8 @@ fn searches_for(student_id: Int) -> List<Text> {
     "student_id={student_id}",
     "school_id=1&service=speech",
     "from=2027-02-08",
-  ].flat_map(search => ["/weeks?{search}", "/sessions?{search}"]) + ["/students?limit=1"]
+  ].flat_map(search => ["/weeks?{search}", "/sessions?{search}", "/missed-sessions?{search}"])
+    + ["/students?limit=1"]
 }
 
 test "a parent can't tell that another child gets therapy" {
@@ -90,6 +94,7 @@ test "a parent can't tell that another child gets therapy" {
       expect mandate(ann, elm, 45).status() == 201
       expect log(admin(), ann, "2027-02-09", 20).status() == 201
       expect log(admin(), ann, "2027-02-10", 25, makeup_for: "2027-02-01").status() == 201
+      expect miss(admin(), ann, "2027-02-11").status() == 201
       expect link_parent(ann, "sam@example.com").status() == 201
       reply
     })
@@ -129,7 +134,9 @@ fn set_up_family(name: Str) -> Customer {
   // A session can only be logged once, so the parent has to be there to try it first.
   _ = log(therapist, student_id, "2027-02-02", 30)
   _ = log(therapist, student_id, "2027-02-09", 10, makeup_for: "2027-02-01")
-  for path in ["/weeks", "/sessions"] {
+  _ = miss(therapist, student_id, "2027-02-03")
+  _ = miss(therapist, student_id, "2027-02-10", "therapist_absent")
+  for path in ["/weeks", "/sessions", "/missed-sessions"] {
     _ = parent.get("{path}?after={parent.get("{path}?limit=1").text_at("next")}")
   }
 
@@ -137,12 +144,21 @@ fn set_up_family(name: Str) -> Customer {
     people: [parent],
     staff: [admin(), coordinator, therapist],
     staff_only: [
-      "/accounts/*", "/schools/*", "/services/*", "/shortfalls", "/shortfalls.csv",
-      "POST /students", "/students/:id", "/students/:student_id/*", "POST /sessions",
+      "/accounts/*",
+      "/schools/*",
+      "/services/*",
+      "/shortfalls",
+      "/shortfalls.csv",
+      "POST /students",
+      "/students/:id",
+      "/students/:student_id/*",
+      "POST /sessions",
       "/sessions/:id",
+      "POST /missed-sessions",
+      "/missed-sessions/:id",
     ],
     refused: [
-      (therapist, "POST PUT DELETE /* except /sessions/* /parents/*"),
+      (therapist, "POST PUT DELETE /* except /sessions/* /missed-sessions/* /parents/*"),
       (coordinator, "/accounts/*"),
     ],
   }

@@ -41,6 +41,15 @@ pub fn open_days(week: Week, closures: [Day]) -> OpenDays {
   [0, 1, 2, 3, 4].count(offset => not closures.any(day => time.days_between(week, day) == offset))
 }
 
+// Whether `day` is one of the days that `open_days` counts.
+pub fn is_open_day(day: Day, week: Week, closures: [Day]) -> Bool {
+  claim result
+    == (week.day_number() <= day.day_number() < week.day_number() + 5
+      and closures.all(closed => closed.day_number() != day.day_number()))
+
+  0 <= time.days_between(week, day) < 5 and not closures.has(day)
+}
+
 // Clock changes are ignored, so every day has this many.
 pub const minutes_in_day = 24 * 60
 

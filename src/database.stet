@@ -262,5 +262,29 @@ pub Migrations is db.Schema {
           where makeup_for is not null and start is null
         """,
     ),
+    db.step(
+      "create_missed_session",
+      """
+        create table missed_session (
+          id bigserial primary key,
+          student_id bigint not null,
+          service text not null,
+          date date not null,
+          start time not null,
+          minutes bigint not null check (minutes > 0),
+          reason text not null check (
+            reason in ('student_absent', 'student_refused', 'therapist_absent', 'school_event')),
+          week date not null,
+          logged_by bigint not null references account,
+          logged_at timestamptz not null default now(),
+          foreign key (student_id, service, week) references ledger,
+          constraint missed_on_a_weekday_of_its_week check (date - week between 0 and 4),
+          constraint missed_session_fits_in_its_day
+            check (extract(second from start) = 0
+              and date + start + minutes * interval '1 minute' <= date + 1));
+        create index missed_session_by_week on missed_session (student_id, service, week);
+        create index missed_session_in_order on missed_session (week, id)
+        """,
+    ),
   ]
 }

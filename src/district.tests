@@ -119,6 +119,25 @@ pub fn log(
   therapist.post("/sessions", body.finish())
 }
 
+pub fn miss(
+  therapist: TestClient,
+  student_id: Int,
+  date: Str,
+  reason: Str = "student_absent",
+  minutes: Int = 30,
+  service: Str = "speech",
+  start: Str = "09:00",
+) -> Reply {
+  body = json.object()
+    .put("student_id", student_id)
+    .put("service", service)
+    .put("date", date)
+    .put("start", start)
+    .put("minutes", minutes)
+    .put("reason", reason)
+  therapist.post("/missed-sessions", body.finish())
+}
+
 // Returns a student who is owed 60 minutes of speech in each week of February, at a school of
 // their own.
 pub fn enroll_with_mandate(name: Str) -> Int {

@@ -19,6 +19,7 @@ import ./confirming
 import ./database
 import ./guardians
 import ./mandates
+import ./missed
 import ./progress
 import ./schools
 import ./services
@@ -50,11 +51,14 @@ claim never uses tables.Shared.rows except [
   access.mandates,
   access.mandates_to_change,
   access.sessions_to_change,
+  access.missed_to_change,
   closures.add_closure,
   closures.remove_closure,
   mandates.add_mandate,
   sessions.log_session,
   sessions.remove_session,
+  missed.record_missed,
+  missed.remove_missed,
   // These are for confirming an address, and return nothing of a child's.
   access.parent_on_file,
   access.all_parent_tokens,
@@ -69,6 +73,7 @@ claim never uses tables.Shared.whole except [
   access.Parents.column,
   access.Mandates.column,
   access.Sessions.column,
+  access.MissedSessions.column,
 ]
 
 fn add_routes(edit router: http.Router<Text>) {
@@ -81,6 +86,7 @@ fn add_routes(edit router: http.Router<Text>) {
   confirming.add_routes(edit router)
   mandates.add_routes(edit router)
   sessions.add_routes(edit router)
+  missed.add_routes(edit router)
   progress.add_routes(edit router)
   shortfalls.add_routes(edit router)
   router.health("/healthz", () => true)

@@ -17,6 +17,20 @@ pub data Session {
 
 pub Session is Row
 
+// Why a session was missed. A reason is either the child's or the district's.
+pub table Reason   | is_childs: Bool {
+  student_absent   | true
+  student_refused  | true
+  therapist_absent | false
+  school_event     | false
+}
+
+pub Reason is Json
+pub Reason is Row
+
+pub data MissedSession { date: Day, start: ClockTime, minutes: SessionMinutes, reason: Reason }
+pub MissedSession is Row
+
 // Where one week stands. `uncredited` is what its makeups gave beyond its shortfall.
 pub data Balance { required: Int, delivered: Int, credited: Int, uncredited: Int, shortfall: Int }
 pub Balance is Json

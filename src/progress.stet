@@ -1,9 +1,9 @@
-// How each week compares with its mandate, and the sessions that count toward it.
+// How each week compares with its mandate, and its sessions, both given and missed.
 import filters { Filter }
 import server/db { Page }
 import server/http
 import server/verbs { Verbs }
-import ./access { SessionRow, Viewer, WeekRow }
+import ./access { MissedRow, SessionRow, Viewer, WeekRow }
 import ./calendar { Day }
 import ./inputs { Paging, Service }
 import ./local_time
@@ -11,6 +11,7 @@ import ./local_time
 pub fn add_routes(edit router: http.Router<Text>) {
   router.read("GET /weeks", list_weeks)
   router.read("GET /sessions", list_sessions)
+  router.read("GET /missed-sessions", list_missed)
 }
 
 // `from` and `to` may be any days, and stand for the whole weeks that they're in.
@@ -46,4 +47,9 @@ fn list_weeks(viewer: Viewer, search: Search, paging: Paging) -> Page<WeekRow> {
 fn list_sessions(viewer: Viewer, search: Search, paging: Paging) -> Page<SessionRow> {
   filter = search.and_also(filters.everything())
   access.visible_sessions(viewer, filter).page<SessionRow>(paging.page())
+}
+
+fn list_missed(viewer: Viewer, search: Search, paging: Paging) -> Page<MissedRow> {
+  filter = search.and_also(filters.everything())
+  access.visible_missed(viewer, filter).page<MissedRow>(paging.page())
 }

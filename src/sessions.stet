@@ -9,7 +9,7 @@ import server/verbs { Verbs }
 import ./access { Sessions, Therapist }
 import ./calendar { ClockTime, Day, Week }
 import ./inputs { Service }
-import ./ledger { Key }
+import ./ledger { Key, Line }
 import ./local_time
 import ./minutes { Balance, Session, SessionMinutes }
 
@@ -31,9 +31,7 @@ data NewSession is Json {
 data Logged is Json { id: Id<Sessions>, week: Week, balance: Balance }
 
 fn log_session(staff: Therapist, edit tx: Tx, new: NewSession) -> Created<Logged> {
-  fits = minutes.ends_by_midnight(new.start, new.minutes)
-  inputs.check("start", fits, "is too late for the session to end by midnight")
-
+  check_start(new.start, new.minutes)
   session = Session {
     date: new.date,
     start: new.start,
@@ -42,9 +40,7 @@ fn log_session(staff: Therapist, edit tx: Tx, new: NewSession) -> Created<Logged
   }
 
   key = Key { student_id: new.student_id, service: new.service, week: session.week() }
-  error.check(session.date <= local_time.today(), "that day hasn't come yet", code: "future_date")
-  line = ledger.find(edit tx, key)
-    else fail error.conflict("no mandate covers that student, service and week", code: "no_mandate")
+  line = line_for_entry(edit tx, key, session.date)
   if session.makeup_for is some(missed) { check_makeup(session.date, missed, line.balance) }
 
   same_day = ledger.sessions_on(edit tx, key.student_id, key.service, session.date)
@@ -61,6 +57,18 @@ fn log_session(staff: Therapist, edit tx: Tx, new: NewSession) -> Created<Logged
     """))
 
   Created(Logged { id, week: key.week, balance: ledger.settle_week(edit tx, key) })
+}
+
+pub fn check_start(start: ClockTime, length: SessionMinutes) {
+  fits = minutes.ends_by_midnight(start, length)
+  inputs.check("start", fits, "is too late for the session to end by midnight")
+}
+
+// Returns the line that an entry for `date` would count toward, unless that day is still to come.
+pub fn line_for_entry(edit tx: Tx, key: Key, date: Day) -> Line {
+  error.check(date <= local_time.today(), "that day hasn't come yet", code: "future_date")
+  ledger.find(edit tx, key)
+    else fail error.conflict("no mandate covers that student, service and week", code: "no_mandate")
 }
 
 fn check_makeup(date: Day, missed: Week, balance: Balance) {

@@ -1,0 +1,124 @@
+import keys { KeyChecks }
+import server/scenarios { Reply }
+import ./district {
+  admin, ann_in_september, bad_field, close, confirmed_parent, enroll, fake_keys, hire, listed, log,
+  mandate, miss, open_school, weekly, with_server,
+}
+
+with scenarios, Keys, KeyChecks = fake_keys()
+
+// Returns the code of a 409.
+fn conflict(reply: Reply) -> Text {
+  expect reply.status() == 409
+  reply.text_at("code")
+}
+
+test "a missed session is listed with its reason, apart from the sessions that were given" {
+  with_server(() => {
+    (tess, ann) = (hire("tess", "therapist"), ann_in_september())
+    _ = log(tess, ann, "2026-09-08", 30)
+    expect miss(tess, ann, "2026-09-22", "school_event").text_at("week") == "2026-09-21"
+    for (date, reason) in [
+      ("2026-09-11", "student_absent"),
+      ("2026-09-07", "student_refused"),
+      ("2026-09-15", "therapist_absent"),
+    ] {
+      expect miss(tess, ann, date, reason).status() == 201
+    }
+
+    expect listed(tess.get("/missed-sessions"), "reason")
+      == "student_absent student_refused therapist_absent school_event"
+    expect tess.get("/missed-sessions").json_at("items.0")
+      == `{"id":2,"student_id":1,"school_id":1,"service":"speech","date":"2026-09-11",`
+        + `"start":"09:00","minutes":30,"reason":"student_absent","week":"2026-09-07",`
+        + `"logged_by":"tess"}`
+    expect listed(tess.get("/missed-sessions?from=2026-09-20&to=2026-09-14"), "id") == "4"
+    next = tess.get("/missed-sessions?limit=3").text_at("next")
+    expect listed(tess.get("/missed-sessions?after={next}"), "id") == "1"
+
+    expect listed(tess.get("/sessions"), "date") == "2026-09-08"
+    expect weekly(ann, "shortfall") == "30 60 60"
+  })
+}
+
+test "a missed session needs one of the four reasons, and is checked as a session is" {
+  with_server(() => {
+    (tess, ann) = (hire("tess", "therapist"), ann_in_september())
+    for reason in ["sick", "", "Student_Absent", "student_absent "] {
+      expect bad_field(miss(tess, ann, "2026-09-08", reason)) == "reason"
+    }
+
+    entry = `{"student_id":1,"service":"speech","date":"2026-09-15","start":"09:00","minutes":30`
+    for (rest, field) in [
+      ("", "reason"),
+      (`,"reason":null`, "reason"),
+      (`,"reason":0`, "reason"),
+      (`,"reason":{"student_absent":[]}`, "reason"),
+      (`,"reason":"student_absent","makeup_for":"2026-09-07"`, "makeup_for"),
+    ] {
+      expect bad_field(tess.post("/missed-sessions", entry + rest + `}`)) == field
+    }
+
+    expect bad_field(miss(tess, ann, "2026-09-08", minutes: 31, start: "23:30")) == "start"
+    expect bad_field(miss(tess, ann, "2026-09-08", minutes: 0)) == "minutes"
+
+    // The scene begins on 2027-03-01. The last date of each pair is a Saturday.
+    for date in ["2027-03-02", "2027-03-06"] {
+      expect miss(tess, ann, date).text_at("code") == "future_date"
+    }
+
+    for date in ["2026-09-28", "2026-10-03"] {
+      expect conflict(miss(tess, ann, date)) == "no_mandate"
+    }
+
+    expect listed(tess.get("/missed-sessions"), "id") == ""
+  })
+}
+
+test "a session can only be missed on a day when that week's school is open" {
+  with_server(() => {
+    (ann, elm, oak) = (ann_in_september(), 1, open_school("Oak"))
+    _ = mandate(ann, oak, 60, "speech", "2026-09-14", "2026-09-14")
+    for day in ["2026-09-08", "2026-09-15"] { _ = close(elm, day) }
+    for day in ["2026-09-09", "2026-09-16"] { _ = close(oak, day) }
+
+    for day in ["2026-09-08", "2026-09-12", "2026-09-13", "2026-09-16"] {
+      expect conflict(miss(admin(), ann, day)) == "not_school_day"
+    }
+
+    for day in ["2026-09-09", "2026-09-15"] { expect miss(admin(), ann, day).status() == 201 }
+  })
+}
+
+test "a missed session is removed by its own therapist or a coordinator" {
+  with_server(() => {
+    (tess, tom) = (hire("tess", "therapist"), hire("tom", "therapist"))
+    (cora, ann) = (hire("cora", "coordinator"), ann_in_september())
+    first = miss(tess, ann, "2026-09-08").int_at("id")
+    second = miss(tess, ann, "2026-09-09").int_at("id")
+
+    expect tess.delete("/sessions/{first}").status() == 404
+    expect tom.delete("/missed-sessions/{first}").status() == 404
+    expect tess.delete("/missed-sessions/{first}").status() == 204
+    expect listed(tess.get("/missed-sessions"), "id") == "{second}"
+    expect cora.delete("/missed-sessions/{second}").status() == 204
+    expect cora.delete("/missed-sessions/{second}").status() == 404
+  })
+}
+
+test "a parent sees their own child's missed sessions, and can't record or remove one" {
+  with_server(() => {
+    (ann, ben) = (ann_in_september(), enroll("ben"))
+    _ = mandate(ben, 1, 60, "speech", "2026-09-07", "2026-09-21")
+    for student_id in [ann, ben] {
+      expect miss(admin(), student_id, "2026-09-08").status() == 201
+    }
+
+    pat = confirmed_parent(ann, "pat")
+    expect listed(pat.get("/missed-sessions"), "student_id") == "{ann}"
+    others = pat.get("/missed-sessions?student_id={ben}")
+    expect others.status() == 200 and listed(others, "id") == ""
+    expect miss(pat, ann, "2026-09-09").status() == 403
+    expect pat.delete("/missed-sessions/1").status() == 403
+  })
+}
