@@ -9,5 +9,6 @@ limits src/main.stet
   // One file says which rows a statement can reach.
   only src/access may use server/tables
   only src/ledger may use src/access.whole_ledger, src/access.all_closures, src/access.all_sessions
+  only src/ledger may use src/access.all_missed
   only src/confirming may use src/access.all_parent_tokens, src/access.parent_on_file
   nobody may use db.unchecked

@@ -276,6 +276,7 @@ Ledger is tables.Shared { name = "ledger" }
 pub fn whole_ledger() -> sql.Writable<Ledger, sql.Everyone> { Ledger.rows() }
 pub fn all_closures() -> sql.Rows<Closures> { Closures.rows().read_only() }
 pub fn all_sessions() -> sql.Rows<Sessions> { Sessions.rows().read_only() }
+pub fn all_missed() -> sql.Rows<MissedSessions> { MissedSessions.rows().read_only() }
 
 // ## Progress
 // Each query here has a rule for the rows that its caller may see, which no filter can widen.

@@ -18,6 +18,31 @@ const overlaps_no_session: Literal = """
       and new.start - other.start < other.minutes * interval '1 minute')
   """
 
+const overlaps_no_missed_session: Literal = """
+  not exists (
+    select 1 from missed_session other
+    where other.student_id = new.student_id and other.service = new.service
+      and other.date = new.date
+      and other.start - new.start < new.minutes * interval '1 minute'
+      and new.start - other.start < other.minutes * interval '1 minute')
+  """
+
+// The two tables number their rows apart, so an id only tells a missed session from its own kind.
+const missed_overlaps_nothing: Literal = """
+  not exists (
+    select 1 from session other
+    where other.student_id = new.student_id and other.service = new.service
+      and other.date = new.date
+      and other.start - new.start < new.minutes * interval '1 minute'
+      and new.start - other.start < other.minutes * interval '1 minute')
+  and not exists (
+    select 1 from missed_session other
+    where other.student_id = new.student_id and other.service = new.service
+      and other.date = new.date and other.id <> new.id
+      and other.start - new.start < new.minutes * interval '1 minute'
+      and new.start - other.start < other.minutes * interval '1 minute')
+  """
+
 pub Migrations is db.Schema {
   steps = [
     db.app_id("8ec0ce034ecc76c2"),
@@ -286,5 +311,13 @@ pub Migrations is db.Schema {
         create index missed_session_in_order on missed_session (week, id)
         """,
     ),
+    db.step(
+      "index_missed_session_by_day",
+      "create index missed_session_by_day on missed_session (student_id, service, date)",
+    ),
+    db_rules.on_insert("new_session_overlaps_no_missed", "session", overlaps_no_missed_session),
+    db_rules.on_update("moved_session_overlaps_no_missed", "session", overlaps_no_missed_session),
+    db_rules.on_insert("new_missed_overlaps_none", "missed_session", missed_overlaps_nothing),
+    db_rules.on_update("moved_missed_overlaps_none", "missed_session", missed_overlaps_nothing),
   ]
 }

@@ -4,7 +4,7 @@ import sql
 import server/scenarios { anonymous, becomes_true, checkpoint, start }
 import server/test_db
 import ./district {
-  admin, enroll, enroll_with_mandate, fake_keys, log, mandate, open_school, weekly,
+  admin, enroll, enroll_with_mandate, fake_keys, log, mandate, miss, open_school, weekly,
   with_old_database, with_server,
 }
 
@@ -149,6 +149,37 @@ test "the database refuses two sessions that share a minute of one child's servi
       "update ledger set delivered = 61 where week = '2027-02-08'",
     ]).contains("new_session_overlaps_none")
     expect weekly(ann, "shortfall") == "30 0 60 60"
+  })
+}
+
+test "the database refuses a missed session that shares a minute, or is outside its school week" {
+  with_server(() => {
+    ann = enroll_with_mandate("ann")
+    _ = log(admin(), ann, "2027-02-09", 30, start: "10:00")
+    for start in ["10:30", "11:00"] {
+      _ = miss(admin(), ann, "2027-02-09", "school_event", start: start)
+    }
+
+    expect_refused([
+      ("update session set start = '10:01'", "moved_session_overlaps_no_missed"),
+      ("update missed_session set start = '10:29' where id = 1", "moved_missed_overlaps_none"),
+      ("update missed_session set start = '10:59' where id = 2", "moved_missed_overlaps_none"),
+      (
+        "insert into missed_session values (3, 1, 'speech', '2027-02-09', '09:31', 30, 'school_event', '2027-02-08', 1)",
+        "new_missed_overlaps_none",
+      ),
+      ("update missed_session set start = '23:31' where id = 2", "missed_session_fits_in_its_day"),
+      ("update missed_session set date = '2027-02-13'", "missed_on_a_weekday_of_its_week"),
+      ("update missed_session set week = '2027-02-15'", "missed_on_a_weekday_of_its_week"),
+      ("update missed_session set reason = 'sick'", "missed_session_reason_check"),
+    ])
+
+    // Its week is settled too, so no other rule is broken.
+    _ = log(admin(), ann, "2027-02-02", 60)
+    expect refusal([
+      "insert into session (student_id, service, date, start, minutes, makeup_for, week, logged_by) values (1, 'speech', '2027-02-09', '11:29', 1, '2027-02-01', '2027-02-01', 1)",
+      "update ledger set uncredited = 1 where week = '2027-02-01'",
+    ]).contains("new_session_overlaps_no_missed")
   })
 }
 

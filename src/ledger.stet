@@ -23,10 +23,13 @@ pub fn find(edit tx: Tx, key: Key) -> Line? {
 }
 
 // Returns a child's sessions of one service on that day, whoever logged them, and whichever weeks
-// they count toward.
+// they count toward. A missed one is there as it was planned, since it takes up its time too.
 pub fn sessions_on(edit tx: Tx, student_id: Int, service: Str, date: Day) -> List<Session> {
   tx.all<Session>("""
-    select * from {access.all_sessions()}
+    select date, start, minutes, makeup_for from {access.all_sessions()}
+    where student_id = {student_id} and service = {service} and date = {date}
+    union all
+    select date, start, minutes, null from {access.all_missed()}
     where student_id = {student_id} and service = {service} and date = {date}
     """)
 }

@@ -28,9 +28,6 @@ pub table Reason   | is_childs: Bool {
 pub Reason is Json
 pub Reason is Row
 
-pub data MissedSession { date: Day, start: ClockTime, minutes: SessionMinutes, reason: Reason }
-pub MissedSession is Row
-
 // Where one week stands. `uncredited` is what its makeups gave beyond its shortfall.
 pub data Balance { required: Int, delivered: Int, credited: Int, uncredited: Int, shortfall: Int }
 pub Balance is Json

@@ -10,7 +10,7 @@ import ./access { MissedSessions, Therapist }
 import ./calendar { ClockTime, Day, Week }
 import ./inputs { Service }
 import ./ledger { Key }
-import ./minutes { Balance, MissedSession, Reason, SessionMinutes }
+import ./minutes { Balance, Reason, Session, SessionMinutes }
 import ./sessions
 
 pub fn add_routes(edit router: http.Router<Text>) {
@@ -31,29 +31,25 @@ data Recorded is Json { id: Id<MissedSessions>, week: Week, balance: Balance }
 
 fn record_missed(staff: Therapist, edit tx: Tx, new: NewMissed) -> Created<Recorded> {
   sessions.check_start(new.start, new.minutes)
-  missed = MissedSession {
-    date: new.date,
-    start: new.start,
-    minutes: new.minutes,
-    reason: new.reason,
-  }
-
-  key = Key { student_id: new.student_id, service: new.service, week: calendar.week_of(new.date) }
-  line = sessions.line_for_entry(edit tx, key, missed.date)
+  planned = Session { date: new.date, start: new.start, minutes: new.minutes }
+  key = Key { student_id: new.student_id, service: new.service, week: planned.week() }
+  line = sessions.line_for_entry(edit tx, key, new.date)
 
   closed = tx.all<Day>("""
     select day from {access.closures(staff)}
     where school_id = {line.terms.school_id} and week = {key.week}
     """)
-  if not calendar.is_open_day(missed.date, key.week, closed) {
+  if not calendar.is_open_day(new.date, key.week, closed) {
     fail error.conflict("school wasn't open on that day", code: "not_school_day")
   }
+
+  sessions.check_time_is_free(edit tx, key, planned)
 
   id = row.required(tx.execute_one<Id<MissedSessions>>("""
     insert into {access.missed_to_change(staff)}
       (student_id, service, week, date, start, minutes, reason, logged_by)
-    values ({key.student_id}, {key.service}, {key.week}, {missed.date}, {missed.start},
-      {missed.minutes}, {missed.reason}, {access.account_id(staff)})
+    values ({key.student_id}, {key.service}, {key.week}, {new.date}, {new.start},
+      {new.minutes}, {new.reason}, {access.account_id(staff)})
     returning id
     """))
 

@@ -1,4 +1,5 @@
 import keys { KeyChecks }
+import tasks
 import server/scenarios { Reply }
 import ./district {
   admin, ann_in_september, bad_field, close, confirmed_parent, enroll, fake_keys, hire, listed, log,
@@ -120,5 +121,53 @@ test "a parent sees their own child's missed sessions, and can't record or remov
     expect others.status() == 200 and listed(others, "id") == ""
     expect miss(pat, ann, "2026-09-09").status() == 403
     expect pat.delete("/missed-sessions/1").status() == 403
+  })
+}
+
+// ## Taking up time
+
+test "a missed session can't share a minute with a session, a makeup or another, until it's removed" {
+  with_server(() => {
+    (tess, tom, ann) = (hire("tess", "therapist"), hire("tom", "therapist"), ann_in_september())
+    day: Str = "2026-09-15"
+    _ = log(tess, ann, day, 30, start: "10:00")
+    expect conflict(miss(tess, ann, day, start: "10:29")) == "already_logged"
+    recorded = miss(tess, ann, day, start: "10:30")
+    expect recorded.status() == 201
+
+    expect conflict(log(tom, ann, day, 30, start: "10:59")) == "already_logged"
+    expect conflict(log(tom, ann, day, 30, makeup_for: "2026-09-07", start: "10:45"))
+      == "already_logged"
+    expect conflict(miss(tom, ann, day, start: "10:30")) == "already_logged"
+
+    expect tom.delete("/missed-sessions/{recorded.int_at("id")}").status() == 404
+    expect tess.delete("/missed-sessions/{recorded.int_at("id")}").status() == 204
+    expect log(tom, ann, day, 30, start: "10:59").status() == 201
+  })
+}
+
+test "a missed session keeps its time while its day is closed, but other refusals come first" {
+  with_server(() => {
+    ann = ann_in_september()
+    _ = miss(admin(), ann, "2026-09-08")
+    _ = close(1, "2026-09-08")
+    expect conflict(miss(admin(), ann, "2026-09-08")) == "not_school_day"
+    expect conflict(log(admin(), ann, "2026-09-08", 30)) == "already_logged"
+  })
+}
+
+test "when a missed session races a session or a makeup for one time, just one is accepted" {
+  with_server(() => {
+    (tess, ann) = (hire("tess", "therapist"), ann_in_september())
+    rival: Text? = each(none, some("2026-09-07"))
+    replies = simulate(only: [], () => tasks.map_index(2, at => match at {
+      0 => log(tess, ann, "2026-09-22", 30, makeup_for: rival, start: "11:00")
+      else => miss(tess, ann, "2026-09-22", start: "11:00")
+    }))
+
+    expect replies.filter(reply => reply.status() != 201).map(conflict) == ["already_logged"]
+    expect tess.get("/sessions").int_at("items.size")
+        + tess.get("/missed-sessions").int_at("items.size")
+      == 1
   })
 }

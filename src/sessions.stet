@@ -42,11 +42,7 @@ fn log_session(staff: Therapist, edit tx: Tx, new: NewSession) -> Created<Logged
   key = Key { student_id: new.student_id, service: new.service, week: session.week() }
   line = line_for_entry(edit tx, key, session.date)
   if session.makeup_for is some(missed) { check_makeup(session.date, missed, line.balance) }
-
-  same_day = ledger.sessions_on(edit tx, key.student_id, key.service, session.date)
-  if minutes.is_already_logged(session, same_day) {
-    fail error.conflict("that time has already been logged", code: "already_logged")
-  }
+  check_time_is_free(edit tx, key, session)
 
   id = row.required(tx.execute_one<Id<Sessions>>("""
     insert into {access.sessions_to_change(staff)}
@@ -69,6 +65,13 @@ pub fn line_for_entry(edit tx: Tx, key: Key, date: Day) -> Line {
   error.check(date <= local_time.today(), "that day hasn't come yet", code: "future_date")
   ledger.find(edit tx, key)
     else fail error.conflict("no mandate covers that student, service and week", code: "no_mandate")
+}
+
+pub fn check_time_is_free(edit tx: Tx, key: Key, session: Session) {
+  same_day = ledger.sessions_on(edit tx, key.student_id, key.service, session.date)
+  if minutes.is_already_logged(session, same_day) {
+    fail error.conflict("that time has already been logged", code: "already_logged")
+  }
 }
 
 fn check_makeup(date: Day, missed: Week, balance: Balance) {
