@@ -387,6 +387,9 @@ pub data WeekRow is Json, Row {
   credited: Int,
   uncredited: Int,
   shortfall: Int,
+  excused: Int,
+  owed: Int,
+  unexplained: Int,
 }
 
 const week_order: Str = "week,student_id,service"
@@ -402,7 +405,8 @@ pub fn district_weeks(coordinator: Coordinator, filter: Filter) -> db_query.Quer
 fn weeks_table(take rule: Filter) -> db_query.Table {
   rows: sql.Rows<WeekRow> = """
     select ledger.*, school.name as school_name,
-      student.number as student_number, student.name as student_name
+      student.number as student_number, student.name as student_name,
+      shortfall - excused as owed, shortfall - excused - explained as unexplained
     from {Ledger.rows()}
       join {Students.rows()} on student.id = ledger.student_id
       join {Schools.rows()} on school.id = ledger.school_id
@@ -424,6 +428,9 @@ fn weeks_table(take rule: Filter) -> db_query.Table {
       column("credited", :int),
       column("uncredited", :int),
       column("shortfall", :int),
+      column("excused", :int),
+      column("owed", :int),
+      column("unexplained", :int),
     ],
     rule,
     key: ["week", "student_id", "service"],

@@ -4,7 +4,7 @@ import sql
 import server/scenarios { anonymous, becomes_true, checkpoint, start }
 import server/test_db
 import ./district {
-  admin, enroll, enroll_with_mandate, fake_keys, log, mandate, miss, open_school, weekly,
+  admin, enroll, enroll_with_mandate, fake_keys, figures, log, mandate, miss, open_school, weekly,
   with_old_database, with_server,
 }
 
@@ -183,6 +183,32 @@ test "the database refuses a missed session that shares a minute, or is outside 
   })
 }
 
+test "the database refuses a week whose reasons disagree with its missed sessions" {
+  with_server(() => {
+    ann = enroll_with_mandate("ann")
+    _ = miss(admin(), ann, "2027-02-02", "student_absent", 40)
+    _ = miss(admin(), ann, "2027-02-09", "school_event", 40)
+    changes: List<List<Sql>> = [
+      ["update ledger set excused = 60"],
+      ["update ledger set excused = 0"],
+      ["update ledger set explained = 0"],
+      ["update missed_session set reason = 'student_refused'"],
+      ["delete from missed_session where id = 1"],
+      ["delete from missed_session where id = 2"],
+      // The week is settled in every other way.
+      [
+        "insert into closure values (1, '2027-02-02')",
+        "update ledger set open_days = 4, required = 48, shortfall = 48 where week = '2027-02-01'",
+      ],
+    ]
+    for writes in changes {
+      expect refusal(writes).contains("reasons_follow_missed_sessions")
+    }
+
+    expect figures() == "60/40/20/20 60/0/60/20 60/0/60/60 60/0/60/60"
+  })
+}
+
 // ## Upgrading
 
 fn upgrade() {
@@ -288,5 +314,49 @@ test "a stored number or school with a stray space is kept, and the number can b
 
     expect admin().put("/students/1", `{"number":"1001","name":"Ann"}`).status() == 200
     expect weekly(1, "student_number") == "1001 1001 1001"
+  })
+}
+
+// The last release that had no missed sessions had this many.
+const steps_before_reasons = 33
+
+const rows_before_reasons: List<Sql> = [
+  "insert into school values (1, 'Elm')",
+  "insert into student values (1, '1001', 'Ann')",
+  """
+    with plan as (insert into mandate values (1, 1, 'speech', 1, 60, '2026-09-07', '2026-09-21', 1)),
+      weeks as (insert into ledger values
+        (1, 'speech', '2026-09-07', 1, 60, 5, 60, 30, 10, 0, 20),
+        (1, 'speech', '2026-09-14', 1, 60, 5, 60, 0, 0, 0, 60),
+        (1, 'speech', '2026-09-21', 1, 60, 5, 60, 0, 0, 0, 60))
+    insert into session (student_id, service, date, start, minutes, makeup_for, week, logged_by)
+    values
+      (1, 'speech', '2026-09-08', '09:00', 30, null, '2026-09-07', 1),
+      (1, 'speech', '2026-09-15', '09:00', 10, '2026-09-07', '2026-09-07', 1)
+    """,
+]
+
+test "a shortfall from before reasons were recorded is owed and unexplained, and reported as it was" {
+  with_old_database(steps_before_reasons, rows_before_reasons, () => {
+    upgrade()
+    expect figures() == "20/0/20/20 60/0/60/60 60/0/60/60"
+    expect admin().get("/shortfalls.csv").body
+      == "\u{feff}week,school,student_number,student_name,service,weekly_minutes,open_days,"
+        + "required,delivered,credited,shortfall\r\n"
+        + "2026-09-07,Elm,1001,Ann,speech,60,5,60,30,10,20\r\n"
+        + "2026-09-14,Elm,1001,Ann,speech,60,5,60,0,0,60\r\n"
+        + "2026-09-21,Elm,1001,Ann,speech,60,5,60,0,0,60\r\n"
+
+    expect miss(admin(), 1, "2026-09-15").text_at("code") == "already_logged"
+    expect miss(admin(), 1, "2026-09-10").status() == 201
+    expect figures() == "20/20/0/0 60/0/60/60 60/0/60/60"
+  })
+}
+
+test "a missed session overlaps no session from before starts" {
+  with_old_database(steps_before_starts, rows_before_starts, () => {
+    upgrade()
+    expect miss(admin(), 1, "2026-09-15").status() == 201
+    expect miss(admin(), 1, "2026-09-22", minutes: 15).status() == 201
   })
 }

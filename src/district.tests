@@ -96,6 +96,18 @@ pub fn weekly(student_id: Int, field: Str) -> Text {
   listed(admin().get("/weeks?student_id={student_id}"), field)
 }
 
+// Returns the week at `path` in a reply, as shortfall/excused/owed/unexplained.
+pub fn figures_at(reply: Reply, path: Str) -> Text {
+  names: List<Text> = ["shortfall", "excused", "owed", "unexplained"]
+  names.map(name => reply.text_at("{path}.{name}")).join("/")
+}
+
+// Returns those figures for each week of a list, with spaces between the weeks.
+pub fn figures(list: Str = "/weeks") -> Text {
+  reply = admin().get(list)
+  List.filled_by(reply.int_at("items.size"), at => figures_at(reply, "items.{at}")).join(" ")
+}
+
 pub fn close(school_id: Int, day: Str) -> Reply {
   admin().put("/schools/{school_id}/closures/{day}", "")
 }

@@ -5,14 +5,14 @@ import sql { Row }
 import server/db { Tx }
 import ./access
 import ./calendar { Day, OpenDays, Week }
-import ./minutes { Balance, Session, WeeklyMinutes }
+import ./minutes { Accounted, Balance, MissedSession, Session, Standing, WeeklyMinutes }
 
 pub data Key is Row { student_id: Int, service: Text, week: Week }
 
 // What a mandate says of one week.
 pub data Terms is Row { key: Key, school_id: Int, weekly_minutes: WeeklyMinutes }
 
-pub data Line is Row { terms: Terms, open_days: OpenDays, balance: Balance }
+pub data Line is Row { terms: Terms, open_days: OpenDays, balance: Balance, accounted: Accounted }
 
 // Returns none if no mandate covers that week.
 pub fn find(edit tx: Tx, key: Key) -> Line? {
@@ -38,13 +38,21 @@ pub fn sessions_on(edit tx: Tx, student_id: Int, service: Str, date: Day) -> Lis
 pub fn settle(edit tx: Tx, weeks: [Terms]) -> List<Line> {
   closures = load_closures(edit tx, weeks)
   sessions = load_sessions(edit tx, weeks)
+  missed = load_missed(edit tx, weeks)
   lines = weeks.map(terms => {
     week = terms.key.week
     closed = closures.get((terms.school_id, week)) else []
+    balance = minutes.balance(week, terms.weekly_minutes, closed, sessions.get(terms.key) else [])
     Line {
       terms,
       open_days: calendar.open_days(week, closed),
-      balance: minutes.balance(week, terms.weekly_minutes, closed, sessions.get(terms.key) else []),
+      balance,
+      accounted: minutes.account_for(
+        balance.shortfall,
+        week,
+        closed,
+        missed.get(terms.key) else [],
+      ),
     }
   })
 
@@ -52,7 +60,8 @@ pub fn settle(edit tx: Tx, weeks: [Terms]) -> List<Line> {
     (student_id, service, week) do update set
       school_id = excluded.school_id, weekly_minutes = excluded.weekly_minutes,
       open_days = excluded.open_days, required = excluded.required, delivered = excluded.delivered,
-      credited = excluded.credited, uncredited = excluded.uncredited, shortfall = excluded.shortfall
+      credited = excluded.credited, uncredited = excluded.uncredited, shortfall = excluded.shortfall,
+      excused = excluded.excused, explained = excluded.explained
     """)
   lines
 }
@@ -64,10 +73,11 @@ pub fn settle_school(edit tx: Tx, school_id: Int, week: Week) {
   _ = settle(edit tx, weeks)
 }
 
-// Settles the week of a session that has been added or removed.
-pub fn settle_week(edit tx: Tx, key: Key) -> Balance {
+// Settles the week of a session, given or missed, that has been added or removed.
+pub fn settle_week(edit tx: Tx, key: Key) -> Standing {
   line = find(edit tx, key) else panic("a foreign key gives each session a line")
-  settle(edit tx, [line.terms])[0].balance
+  settled = settle(edit tx, [line.terms])[0]
+  minutes.standing(settled.balance, settled.accounted)
 }
 
 data Closure is Row { school_id: Int, week: Week, day: Day }
@@ -93,16 +103,29 @@ data Counted is Row { key: Key, session: Session }
 
 // Returns the sessions that count toward each week.
 fn load_sessions(edit tx: Tx, weeks: [Terms]) -> Map<Key, List<Session>> {
-  student_ids = weeks.map(terms => terms.key.student_id)
-  services = weeks.map(terms => terms.key.service)
-  mondays = weeks.map(terms => terms.key.week)
-  rows = tx.all<Counted>("""
-    select * from {access.all_sessions()}
-    where (student_id, service, week) in (
-      select * from unnest({student_ids}::bigint[], {services}::text[], {mondays}::date[]))
-    """)
-
+  rows = tx.all<Counted>("select * from {access.all_sessions()} where {is_in(weeks)}")
   var counted = Map<Key, List<Session>>()
   for row in rows { counted.get_or_insert(row.key, []).push(row.session) }
   counted
+}
+
+data Missed is Row { key: Key, session: MissedSession }
+
+// Returns the sessions that were missed in each week.
+fn load_missed(edit tx: Tx, weeks: [Terms]) -> Map<Key, List<MissedSession>> {
+  rows = tx.all<Missed>("select * from {access.all_missed()} where {is_in(weeks)}")
+  var missed = Map<Key, List<MissedSession>>()
+  for row in rows { missed.get_or_insert(row.key, []).push(row.session) }
+  missed
+}
+
+// The condition that a row belongs to one of these weeks.
+fn is_in(weeks: [Terms]) -> sql.Fragment<Key> {
+  student_ids = weeks.map(terms => terms.key.student_id)
+  services = weeks.map(terms => terms.key.service)
+  mondays = weeks.map(terms => terms.key.week)
+  """
+    (student_id, service, week) in (
+      select * from unnest({student_ids}::bigint[], {services}::text[], {mondays}::date[]))
+    """
 }

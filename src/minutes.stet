@@ -1,4 +1,5 @@
 // The ledger's arithmetic, for one child and one service. Nothing here uses the database.
+import format { Flat }
 import json { Json }
 import sql { Row }
 import ./calendar { ClockTime, Day, OpenDays, Week, is_in_week, week_of }
@@ -27,6 +28,9 @@ pub table Reason   | is_childs: Bool {
 
 pub Reason is Json
 pub Reason is Row
+
+pub data MissedSession { date: Day, minutes: SessionMinutes, reason: Reason }
+pub MissedSession is Row
 
 // Where one week stands. `uncredited` is what its makeups gave beyond its shortfall.
 pub data Balance { required: Int, delivered: Int, credited: Int, uncredited: Int, shortfall: Int }
@@ -83,6 +87,43 @@ pub fn balance(week: Week, weekly: WeeklyMinutes, closures: [Day], sessions: [Se
     credited,
     uncredited: made_up - credited,
     shortfall: missed - credited,
+  }
+}
+
+// The parts of a week's shortfall that have a reason. `excused` has one of the child's, and
+// `explained` one of the district's.
+pub data Accounted { excused: Int, explained: Int }
+pub Accounted is Row
+
+// `missed` may have those of other weeks and of closed days too, which count for nothing.
+pub fn account_for(
+  shortfall: Int,
+  week: Week,
+  closures: [Day],
+  missed: [MissedSession],
+) -> Accounted {
+  by_child = missed.sum(session => session.counted_in(week, closures, is_childs: true))
+  by_district = missed.sum(session => session.counted_in(week, closures, is_childs: false))
+  excused = min(by_child, shortfall)
+  Accounted { excused, explained: min(by_district, shortfall - excused) }
+}
+
+fn MissedSession.counted_in(self, week: Week, closures: [Day], is_childs: Bool) -> Int {
+  is_counted = @reason.is_childs == is_childs and calendar.is_open_day(@date, week, closures)
+  if is_counted { @minutes } else { 0 }
+}
+
+// A week's balance as a reply shows it.
+pub data Standing { balance: Flat<Balance>, excused: Int, owed: Int, unexplained: Int }
+pub Standing is Json
+
+pub fn standing(figures: Balance, accounted: Accounted) -> Standing {
+  owed = figures.shortfall - accounted.excused
+  Standing {
+    balance: Flat(figures),
+    excused: accounted.excused,
+    owed,
+    unexplained: owed - accounted.explained,
   }
 }
 

@@ -10,7 +10,7 @@ import ./access { MissedSessions, Therapist }
 import ./calendar { ClockTime, Day, Week }
 import ./inputs { Service }
 import ./ledger { Key }
-import ./minutes { Balance, Reason, Session, SessionMinutes }
+import ./minutes { Reason, Session, SessionMinutes, Standing }
 import ./sessions
 
 pub fn add_routes(edit router: http.Router<Text>) {
@@ -27,7 +27,7 @@ data NewMissed is Json {
   reason: Reason,
 }
 
-data Recorded is Json { id: Id<MissedSessions>, week: Week, balance: Balance }
+data Recorded is Json { id: Id<MissedSessions>, week: Week, balance: Standing }
 
 fn record_missed(staff: Therapist, edit tx: Tx, new: NewMissed) -> Created<Recorded> {
   sessions.check_start(new.start, new.minutes)

@@ -2,8 +2,8 @@ import keys { KeyChecks }
 import tasks
 import server/scenarios { Reply }
 import ./district {
-  admin, ann_in_september, bad_field, close, confirmed_parent, enroll, fake_keys, hire, listed, log,
-  mandate, miss, open_school, weekly, with_server,
+  admin, ann_in_september, bad_field, close, confirmed_parent, enroll, fake_keys, figures,
+  figures_at, hire, listed, log, mandate, miss, open_school, weekly, with_server,
 }
 
 with scenarios, Keys, KeyChecks = fake_keys()
@@ -169,5 +169,102 @@ test "when a missed session races a session or a makeup for one time, just one i
     expect tess.get("/sessions").int_at("items.size")
         + tess.get("/missed-sessions").int_at("items.size")
       == 1
+  })
+}
+
+// ## A week's figures
+
+test "the child's reasons excuse minutes, and the district's only explain them" {
+  with_server(() => {
+    (tess, ann) = (hire("tess", "therapist"), ann_in_september())
+    _ = log(tess, ann, "2026-09-08", 30)
+    report = admin().get("/shortfalls.csv").bytes()
+
+    absent = miss(tess, ann, "2026-09-10", "student_absent")
+    expect absent.status() == 201 and absent.text_at("week") == "2026-09-07"
+    expect absent.int_at("balance.delivered") == 30 and figures_at(absent, "balance") == "30/30/0/0"
+    expect figures_at(miss(tess, ann, "2026-09-15", "therapist_absent"), "balance") == "60/0/60/30"
+
+    for list in ["/weeks", "/shortfalls"] {
+      expect figures(list) == "30/30/0/0 60/0/60/30 60/0/60/60"
+    }
+
+    expect admin().get("/shortfalls.csv").bytes() == report
+  })
+}
+
+test "a makeup pays off what's owed first, and may then fill a week that's wholly excused" {
+  with_server(() => {
+    (tess, ann) = (hire("tess", "therapist"), ann_in_september())
+    week: Str = "2026-09-07"
+    _ = miss(tess, ann, "2026-09-08", "student_refused")
+    expect figures_at(miss(tess, ann, "2026-09-10", "school_event"), "balance") == "60/30/30/0"
+    expect figures_at(log(tess, ann, "2026-09-22", 20, makeup_for: week), "balance") == "40/30/10/0"
+    second = log(tess, ann, "2026-09-23", 20, makeup_for: week)
+    expect figures_at(second, "balance") == "20/20/0/0"
+
+    third = log(tess, ann, "2026-09-24", 30, makeup_for: week)
+    expect third.status() == 201 and figures_at(third, "balance") == "0/0/0/0"
+    expect third.int_at("balance.credited") == 60 and third.int_at("balance.uncredited") == 10
+
+    for makeup in [second, third] { _ = tess.delete("/sessions/{makeup.int_at("id")}") }
+    expect figures("/weeks?to={week}") == "40/30/10/0"
+  })
+}
+
+test "no more is excused than the week is short, and the rest doesn't carry over" {
+  with_server(() => {
+    ann = ann_in_september()
+    given = log(admin(), ann, "2026-09-08", 45).int_at("id")
+    absent = miss(admin(), ann, "2026-09-10").int_at("id")
+    expect figures() == "15/15/0/0 60/0/60/60 60/0/60/60"
+    _ = admin().delete("/sessions/{given}")
+    expect figures() == "60/30/30/30 60/0/60/60 60/0/60/60"
+    _ = admin().delete("/missed-sessions/{absent}")
+    expect figures() == "60/0/60/60 60/0/60/60 60/0/60/60"
+  })
+}
+
+test "a missed session counts for nothing while a closure or a transfer has closed its day" {
+  with_server(() => {
+    (ann, elm, oak) = (ann_in_september(), 1, open_school("Oak"))
+    first_week: Str = "/weeks?to=2026-09-07"
+    _ = miss(admin(), ann, "2026-09-08")
+    expect figures(first_week) == "60/30/30/30"
+
+    _ = close(elm, "2026-09-08")
+    expect figures(first_week) == "48/0/48/48"
+    expect listed(admin().get("/missed-sessions"), "date") == "2026-09-08"
+    for day in ["2026-09-08", "2026-09-12"] {
+      expect conflict(miss(admin(), ann, day)) == "not_school_day"
+    }
+
+    _ = admin().delete("/schools/{elm}/closures/2026-09-08")
+    _ = close(oak, "2026-09-08")
+    expect figures(first_week) == "60/30/30/30"
+    _ = mandate(ann, oak, 60, "speech", "2026-09-07", "2026-09-07")
+    expect figures(first_week) == "48/0/48/48"
+  })
+}
+
+test "a missed session that races with the closing of its day excuses nothing" {
+  with_server(() => {
+    (tess, ann) = (hire("tess", "therapist"), ann_in_september())
+    replies = simulate(only: [], () => tasks.map_index(2, at => {
+      if at == 0 { miss(tess, ann, "2026-09-08") } else { close(1, "2026-09-08") }
+    }))
+
+    expect replies[0].status() == 201 or conflict(replies[0]) == "not_school_day"
+    expect replies[1].status() == 204 and figures("/weeks?to=2026-09-07") == "48/0/48/48"
+  })
+}
+
+test "a missed session that's retried under its key is excused once, even if a reply is lost" {
+  with_server(() => {
+    (tess, ann) =
+      (hire("tess", "therapist").with_header("idempotency-key", "k"), ann_in_september())
+    _ = simulate(only: [:lost_reply], () => miss(tess, ann, "2026-09-08"))
+    expect miss(tess, ann, "2026-09-08").status() == 201
+    expect figures("/weeks?to=2026-09-07") == "60/30/30/30"
   })
 }

@@ -11,7 +11,7 @@ import ./calendar { ClockTime, Day, Week }
 import ./inputs { Service }
 import ./ledger { Key, Line }
 import ./local_time
-import ./minutes { Balance, Session, SessionMinutes }
+import ./minutes { Balance, Session, SessionMinutes, Standing }
 
 pub fn add_routes(edit router: http.Router<Text>) {
   router.change("POST /sessions", log_session)
@@ -28,7 +28,7 @@ data NewSession is Json {
 }
 
 // `week` is the one that the session counts toward, and `balance` is how it now stands.
-data Logged is Json { id: Id<Sessions>, week: Week, balance: Balance }
+data Logged is Json { id: Id<Sessions>, week: Week, balance: Standing }
 
 fn log_session(staff: Therapist, edit tx: Tx, new: NewSession) -> Created<Logged> {
   check_start(new.start, new.minutes)

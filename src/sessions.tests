@@ -105,7 +105,8 @@ test "a makeup credits only the week that it names, and no more than its shortfa
     (tess, ann) = (hire("tess", "therapist"), enroll_with_mandate("ann"))
     _ = log(tess, ann, "2027-02-02", 40)
     expect log(tess, ann, "2027-02-16", 30, makeup_for: "2027-02-01").json_at("balance")
-      == `{"required":60,"delivered":40,"credited":20,"uncredited":10,"shortfall":0}`
+      == `{"required":60,"delivered":40,"credited":20,"uncredited":10,"shortfall":0,`
+        + `"excused":0,"owed":0,"unexplained":0}`
     expect weekly(ann, "delivered") == "40 0 0 0" and weekly(ann, "credited") == "20 0 0 0"
     expect weekly(ann, "shortfall") == "0 60 60 60"
 
