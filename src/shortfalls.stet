@@ -63,25 +63,35 @@ fn list_shortfalls(
   shortfalls(coordinator, search).page<WeekRow>(paging.page())
 }
 
+// A Bool in a query would take other spellings too, such as 1.
+type TrueOrFalse = Text where it == "true" or it == "false", "must be true or false"
+
+// The state's program reads the file, so it only gets more columns on request.
+data Extras is http.Query { reasons: TrueOrFalse? = none }
+
 // The file is built in full before any of it is sent, so a failure can't leave a report that looks
 // complete and isn't.
 fn download_shortfalls(
   coordinator: Coordinator,
   request: http.Request,
   search: Search,
+  extras: Extras,
 ) -> http.Response {
-  inputs.check_query_names(request, progress.search_names)
+  inputs.check_query_names(request, progress.search_names + ["reasons"])
+  has_reasons = extras.reasons == some("true")
   query = shortfalls(coordinator, search)
 
   var sheet = csv.Writer.for_people(',')
-  sheet.write_row([
+  var headings: List<Text> = [
     "week", "school", "student_number", "student_name", "service", "weekly_minutes", "open_days",
     "required", "delivered", "credited", "shortfall",
-  ])
+  ]
+  if has_reasons { headings += ["excused", "owed", "unexplained"] }
+  sheet.write_row(headings)
 
   db.each_batch(query.select<WeekRow>(), rows => {
     for row in rows {
-      sheet.write_row([
+      var cells: List<Text> = [
         "{row.week}",
         row.school_name,
         row.student_number,
@@ -93,7 +103,12 @@ fn download_shortfalls(
         "{row.delivered}",
         "{row.credited}",
         "{row.shortfall}",
-      ])
+      ]
+      if has_reasons {
+        cells += ["{row.excused}", "{row.owed}", "{row.unexplained}"]
+      }
+
+      sheet.write_row(cells)
     }
   })
 

@@ -2,7 +2,7 @@ import keys { KeyChecks }
 import server/scenarios { Reply, move_clock }
 import ./district {
   admin, ann_in_september, bad_field, close, confirmed_parent, enroll, enroll_with_mandate,
-  fake_keys, hire, listed, log, mandate, open_school, with_server, with_server_in,
+  fake_keys, hire, listed, log, mandate, miss, open_school, with_server, with_server_in,
 }
 
 with scenarios, Keys, KeyChecks = fake_keys()
@@ -42,6 +42,30 @@ test "the state report has the shortfalls of the chosen school and service" {
       "2027-02-08,Elm,no-ann,ann,speech,32,5,32,0,0,32",
     ]
     expect cells_of(admin().get("/shortfalls.csv")).size == 1 + 2 + 4 + 4
+  })
+}
+
+test "the state report only has the three figures for reasons if they're asked for" {
+  with_server(() => {
+    ann = ann_in_september()
+    _ = log(admin(), ann, "2026-09-08", 30)
+    before = admin().get("/shortfalls.csv")
+    _ = miss(admin(), ann, "2026-09-10", "student_absent")
+    _ = miss(admin(), ann, "2026-09-15", "therapist_absent")
+    for query in ["", "?reasons=false", "?reasons="] {
+      expect admin().get("/shortfalls.csv{query}").bytes() == before.bytes()
+    }
+
+    rows = cells_of(admin().get("/shortfalls.csv?reasons=true"))
+    expect rows.map(cells => copy cells[..11]) == cells_of(before)
+    expect rows.map(cells => cells[11..].join(","))
+      == ["excused,owed,unexplained", "30,0,0", "0,60,30", "0,60,60"]
+
+    for value in ["maybe", "1", "0", "on", "off", "yes", "TRUE", "true+", "true&reasons=false"] {
+      expect bad_field(admin().get("/shortfalls.csv?reasons={value}")) == "reasons"
+    }
+
+    expect bad_field(admin().get("/shortfalls?reasons=true")) == "reasons"
   })
 }
 
