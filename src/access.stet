@@ -267,6 +267,17 @@ pub fn missed_to_change(staff: Therapist) -> sql.Writable<MissedSessions, sql.Ev
   MissedSessions.rows().restrict_to("logged_by = {account_id(staff)}")
 }
 
+// ## Reports
+
+// The tables whose rows a report's filters name, for a route of any of the staff's ranks.
+pub fn filtered_by<rank>(
+  _: HasRole<Text, rank>,
+) -> (sql.Rows<Students>, sql.Rows<Schools>, sql.Rows<Services>) {
+  proved require rank >= therapist_rank
+
+  (Students.rows().read_only(), Schools.rows().read_only(), Services.rows().read_only())
+}
+
 // ## The ledger
 // These take no caller, so package.stet lets only ledger.stet use them.
 
@@ -398,8 +409,8 @@ pub fn visible_weeks(viewer: Viewer, filter: Filter) -> db_query.Query {
   query(viewer.caller, "weeks", filter, week_order)
 }
 
-pub fn district_weeks(coordinator: Coordinator, filter: Filter) -> db_query.Query {
-  query(coordinator.caller, "weeks", filter, week_order)
+pub fn district_weeks<rank>(staff: HasRole<Text, rank>, filter: Filter) -> db_query.Query {
+  query(staff.caller, "weeks", filter, week_order)
 }
 
 fn weeks_table(take rule: Filter) -> db_query.Table {

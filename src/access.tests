@@ -149,6 +149,7 @@ fn set_up_family(name: Str) -> Customer {
       "/services/*",
       "/shortfalls",
       "/shortfalls.csv",
+      "/owed",
       "POST /students",
       "/students/:id",
       "/students/:student_id/*",

@@ -4,8 +4,8 @@ import sql
 import server/scenarios { anonymous, becomes_true, checkpoint, start }
 import server/test_db
 import ./district {
-  admin, enroll, enroll_with_mandate, fake_keys, figures, log, mandate, miss, open_school, weekly,
-  with_old_database, with_server,
+  admin, enroll, enroll_with_mandate, fake_keys, figures, listed, log, mandate, miss, open_school,
+  weekly, with_old_database, with_server,
 }
 
 with scenarios, Keys, KeyChecks = fake_keys()
@@ -346,6 +346,9 @@ test "a shortfall from before reasons were recorded is owed and unexplained, and
         + "2026-09-07,Elm,1001,Ann,speech,60,5,60,30,10,20\r\n"
         + "2026-09-14,Elm,1001,Ann,speech,60,5,60,0,0,60\r\n"
         + "2026-09-21,Elm,1001,Ann,speech,60,5,60,0,0,60\r\n"
+
+    owed = admin().get("/owed")
+    expect listed(owed, "service") == "speech" and listed(owed, "owed") == "140"
 
     expect miss(admin(), 1, "2026-09-15").text_at("code") == "already_logged"
     expect miss(admin(), 1, "2026-09-10").status() == 201

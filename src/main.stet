@@ -20,6 +20,7 @@ import ./database
 import ./guardians
 import ./mandates
 import ./missed
+import ./owed
 import ./progress
 import ./schools
 import ./services
@@ -52,6 +53,7 @@ claim never uses tables.Shared.rows except [
   access.mandates_to_change,
   access.sessions_to_change,
   access.missed_to_change,
+  access.filtered_by,
   closures.add_closure,
   closures.remove_closure,
   mandates.add_mandate,
@@ -89,6 +91,7 @@ fn add_routes(edit router: http.Router<Text>) {
   missed.add_routes(edit router)
   progress.add_routes(edit router)
   shortfalls.add_routes(edit router)
+  owed.add_routes(edit router)
   router.health("/healthz", () => true)
 }
 

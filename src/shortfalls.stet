@@ -6,7 +6,7 @@ import server/db { Page }
 import server/db_query
 import server/http
 import server/sheets
-import server/verbs { Verbs }
+import server/verbs { HasRole, Verbs }
 import ./access { Coordinator, WeekRow }
 import ./calendar { week_of }
 import ./inputs { Paging }
@@ -20,34 +20,37 @@ pub fn add_routes(edit router: http.Router<Text>) {
   })
 }
 
-fn shortfalls(coordinator: Coordinator, search: Search) -> db_query.Query {
-  check_search(coordinator, search)
+// The weeks of a search that have ended with that figure above zero.
+pub fn ended_weeks_with<rank>(
+  figure: Str,
+  staff: HasRole<Text, rank>,
+  search: Search,
+) -> db_query.Query {
+  check_search(staff, search)
   has_ended = filters.compare("week", :less, :date(local_time.this_week()))
-  is_short = filters.compare("shortfall", :greater, :int(0))
-  access.district_weeks(coordinator, search.and_also(:all_of([has_ended, is_short])))
+  has_some = filters.compare(figure, :greater, :int(0))
+  access.district_weeks(staff, search.and_also(:all_of([has_ended, has_some])))
 }
 
 // An empty report reads as full compliance, so a filter that couldn't match anything is refused.
 // What these find is never deleted, so they needn't share a snapshot with the report.
-fn check_search(coordinator: Coordinator, search: Search) {
+fn check_search<rank>(staff: HasRole<Text, rank>, search: Search) {
   if search.from is some(first) and search.to is some(last) {
     inputs.check("from", week_of(first) <= week_of(last), "is in a later week than `to`")
   }
 
+  (students, schools, services) = access.filtered_by(staff)
   if search.student_id is some(id) {
-    students = access.students_to_change(coordinator)
     student = db.one<Int>("select id from {students} where id = {id}")
     _ = error.check_field("student_id", student, "isn't a student")
   }
 
   if search.school_id is some(id) {
-    schools = access.schools_to_change(coordinator)
     school = db.one<Int>("select id from {schools} where id = {id}")
     _ = error.check_field("school_id", school, "isn't a school")
   }
 
   if search.service is some(name) {
-    services = access.services_to_change(coordinator)
     service = db.one<Text>("select name from {services} where name = {name}")
     _ = error.check_field("service", service, "isn't a service")
   }
@@ -60,7 +63,7 @@ fn list_shortfalls(
   paging: Paging,
 ) -> Page<WeekRow> {
   inputs.check_query_names(request, progress.search_names + inputs.paging_names)
-  shortfalls(coordinator, search).page<WeekRow>(paging.page())
+  ended_weeks_with("shortfall", coordinator, search).page<WeekRow>(paging.page())
 }
 
 // A Bool in a query would take other spellings too, such as 1.
@@ -79,7 +82,7 @@ fn download_shortfalls(
 ) -> http.Response {
   inputs.check_query_names(request, progress.search_names + ["reasons"])
   has_reasons = extras.reasons == some("true")
-  query = shortfalls(coordinator, search)
+  query = ended_weeks_with("shortfall", coordinator, search)
 
   var sheet = csv.Writer.for_people(',')
   var headings: List<Text> = [
