@@ -4,8 +4,8 @@ import keys { KeyChecks }
 import time { Date }
 import server/scenarios { Reply, TestClient, kill, move_clock, start }
 import ./district {
-  admin, bad_field, close, confirmed_parent, enroll, fake_keys, link_parent, listed, log, mandate,
-  open_school, with_server,
+  admin, bad_field, close, confirmed_parent, enroll, fake_keys, figures_at, link_parent, listed,
+  log, mandate, miss, open_school, with_server,
 }
 
 with scenarios, Keys, KeyChecks = fake_keys()
@@ -20,6 +20,7 @@ type WeekNumber = Int where 0 <= it <= 4
 type DayNumber = Int where 0 <= it <= 34
 type MinuteNumber = Int where 0 <= it < 1440
 type FewMinutes = Int where 1 <= it <= 90
+type ReasonNumber = Int where 0 <= it <= 3
 type FewWeekly = Int where 0 <= it <= 90
 
 // A student's, a parent's or a school's id is one more than its position.
@@ -27,6 +28,11 @@ const student_names: List<Text> = ["ann", "bo"]
 const parent_names: List<Text> = ["pat", "sam"]
 const school_names: List<Text> = ["Elm", "Oak"]
 const service_names: List<Text> = ["occupational", "speech"]
+
+// The first two are the child's, and the others the district's.
+const reason_names: List<Text> = [
+  "student_absent", "student_refused", "therapist_absent", "school_event",
+]
 
 data Care { student: Which, service: Which }
 data Plan { care: Care, school: Which, weekly: FewWeekly, ends: (WeekNumber, WeekNumber) }
@@ -37,6 +43,14 @@ data Visit {
   start: MinuteNumber = 540,
   minutes: FewMinutes,
   makeup_for: WeekNumber? = none,
+}
+
+data Miss {
+  care: Care,
+  day: DayNumber,
+  start: MinuteNumber = 540,
+  minutes: FewMinutes,
+  reason: ReasonNumber,
 }
 
 data DayOff { school: Which, day: DayNumber }
@@ -69,9 +83,11 @@ type Action =
   | plan(Plan)
   | visit(Visit)
   | make_up_latest(FewMinutes)
+  | miss(Miss)
   | toggle(DayOff)
   | relink(Link)
   | remove_oldest
+  | remove_oldest_miss
   | skip_to(DayNumber)
   | search(Choice)
   | mistype(Choice, Typo)
@@ -83,6 +99,7 @@ data Model {
   today: DayNumber = 21,
   plans: List<Plan> = [],
   visits: List<(Int, Visit)> = [],
+  misses: List<(Int, Miss)> = [],
   days_off: List<DayOff> = [],
   parents: List<TestClient> = [],
   links: List<Link> = [],
@@ -103,6 +120,9 @@ data SeenWeek is Json {
   credited: Int,
   uncredited: Int,
   shortfall: Int,
+  excused: Int,
+  owed: Int,
+  unexplained: Int,
 }
 
 data SeenSession is Json {
@@ -115,6 +135,20 @@ data SeenSession is Json {
   minutes: Int,
   makeup_for: Text?,
 }
+
+data SeenMiss is Json {
+  id: Int,
+  student_id: Int,
+  service: Text,
+  week: Text,
+  date: Text,
+  start: Text,
+  minutes: Int,
+  reason: Text,
+}
+
+data SeenOwedWeek is Json { week: Text, school_id: Int, owed: Int }
+data SeenOwed is Json { student_id: Int, service: Text, owed: Int, weeks: List<SeenOwedWeek> }
 
 fn date_of(day: Int) -> Text {
   date = Date.of(2027, 2, 8)?.plus_days(day) else panic("that isn't a date")
@@ -130,6 +164,19 @@ fn Visit.taken(self) -> Set<Int> { Set.of(List.filled_by(@minutes, at => @start 
 
 fn Visit.shares_a_minute(self, other: Visit) -> Bool {
   @care == other.care and @day == other.day and @taken().has_any(other.taken())
+}
+
+fn Miss.planned(self) -> Visit {
+  Visit { care: @care, day: @day, start: @start, minutes: @minutes }
+}
+
+fn Model.is_open(self, school: Int, day: Int) -> Bool {
+  day % 7 < 5 and not @days_off.any(off => off.school == school and off.day == day)
+}
+
+fn Model.is_taken(self, visit: Visit) -> Bool {
+  @visits.any(((_, earlier)) => earlier.shares_a_minute(visit))
+    or @misses.any(((_, earlier)) => earlier.planned().shares_a_minute(visit))
 }
 
 // Returns none if no plan covers that week.
@@ -149,6 +196,12 @@ fn Model.week(self, care: Care, week: Int) -> SeenWeek? {
     shortfall -= credit
   }
 
+  misses = @misses
+    .map(((_, missed)) => missed)
+    .filter(it => it.care == care and it.day / 7 == week and @is_open(plan.school, it.day))
+  excused = min(misses.filter(it => it.reason < 2).sum(it => it.minutes), shortfall)
+  owed = shortfall - excused
+
   SeenWeek {
     week: date_of(week * 7),
     school_id: plan.school + 1,
@@ -164,6 +217,9 @@ fn Model.week(self, care: Care, week: Int) -> SeenWeek? {
     credited,
     uncredited,
     shortfall,
+    excused,
+    owed,
+    unexplained: max(owed - misses.filter(it => it.reason >= 2).sum(it => it.minutes), 0),
   }
 }
 
@@ -178,9 +234,7 @@ fn Model.refusals(self, visit: Visit) -> List<Text> {
     if week?.shortfall == some(0) { reasons.push("no_shortfall") }
   }
 
-  if reasons.is_empty() and @visits.any(((_, earlier)) => earlier.shares_a_minute(visit)) {
-    reasons.push("already_logged")
-  }
+  if reasons.is_empty() and @is_taken(visit) { reasons.push("already_logged") }
 
   reasons
 }
@@ -206,6 +260,7 @@ fn Model.act(edit self, action: Action) {
       next = (latest.start + latest.minutes) % 1440
       @log(Visit { ..latest, day: @today, start: next, minutes: given, makeup_for: latest.week() })
     }
+    :miss(missed) => @record(missed)
     :toggle(off) => if @days_off.find(off) is some(at) {
       expect admin().delete("/schools/{off.school + 1}/closures/{date_of(off.day)}").status() == 204
       _ = @days_off.remove(at)
@@ -226,6 +281,9 @@ fn Model.act(edit self, action: Action) {
     }
     :remove_oldest => if not @visits.is_empty() {
       expect admin().delete("/sessions/{@visits.remove(0).0}").status() == 204
+    }
+    :remove_oldest_miss => if not @misses.is_empty() {
+      expect admin().delete("/missed-sessions/{@misses.remove(0).0}").status() == 204
     }
     :skip_to(day) => if day > @today {
       move_clock(24h * (day - @today))
@@ -256,6 +314,33 @@ fn Model.log(edit self, visit: Visit) {
   }
 }
 
+// Returns the first reason for refusing it.
+fn Model.miss_refusal(self, missed: Miss) -> Text? {
+  if missed.day > @today { return "future_date" }
+  week = @week(missed.care, missed.day / 7) else return "no_mandate"
+  if not @is_open(week.school_id - 1, missed.day) { return "not_school_day" }
+  if @is_taken(missed.planned()) { "already_logged" } else { none }
+}
+
+fn Model.record(edit self, missed: Miss) {
+  (reason, service) = (reason_names[missed.reason], service_names[missed.care.service])
+  (date, at) = (date_of(missed.day), time_of(missed.start))
+  report = admin().get("/shortfalls.csv")
+  reply = miss(admin(), missed.care.student + 1, date, reason, missed.minutes, service, at)
+  if missed.planned().taken().has(1440) {
+    expect bad_field(reply) == "start"
+  } else if @miss_refusal(missed) is some(code) {
+    expect reply.text_at("code") == code
+  } else {
+    expect reply.status() == 201
+    @misses.push((reply.int_at("id"), missed))
+    expect figures_at(reply, "balance") == @week(missed.care, missed.day / 7)?.figures()
+  }
+
+  // Whatever the model says, no reason changes what the state is told.
+  expect admin().get("/shortfalls.csv").body == report.body
+}
+
 fn Choice.query(self) -> Text {
   var terms = List<Text>()
   if @student is some(student) { terms.push("student_id={student + 1}") }
@@ -278,7 +363,7 @@ fn expect_refused_report(choice: Choice, typo: Typo) {
   }
 
   query = "{rest.query()}&{name.percent_encode()}={value.percent_encode()}"
-  for path in ["/shortfalls", "/shortfalls.csv"] {
+  for path in ["/shortfalls", "/shortfalls.csv", "/owed"] {
     reply = admin().get("{path}?{query}")
     expect reply.status() == 400
 
@@ -328,6 +413,40 @@ fn Model.sessions(self, choice: Choice) -> List<SeenSession> {
     })
 }
 
+fn Model.missed(self, choice: Choice) -> List<SeenMiss> {
+  @misses
+    .filter(((_, missed)) => @chosen_week(choice, missed.care, missed.day / 7) is not none)
+    .sorted_by(((id, missed)) => (missed.day / 7, id))
+    .map(((id, missed)) => SeenMiss {
+      id,
+      student_id: missed.care.student + 1,
+      service: service_names[missed.care.service],
+      week: date_of(missed.day / 7 * 7),
+      date: date_of(missed.day),
+      start: time_of(missed.start),
+      minutes: missed.minutes,
+      reason: reason_names[missed.reason],
+    })
+}
+
+// Returns the list of what's owed for these weeks, which come oldest first.
+fn owed_for(weeks: [SeenWeek]) -> List<SeenOwed> {
+  var items = List<SeenOwed>()
+  for student_id in 1..=2 {
+    for service in service_names {
+      own = weeks
+        .filter(it => it.student_id == student_id and it.service == service and it.owed > 0)
+        .map(it => SeenOwedWeek { week: it.week, school_id: it.school_id, owed: it.owed })
+      if own.is_empty() { continue }
+      items.push(SeenOwed { student_id, service, owed: own.sum(it => it.owed), weeks: own })
+    }
+  }
+
+  items.sorted_by(item => -item.owed)  // Ties stay in the order of the loops.
+}
+
+fn SeenWeek.figures(self) -> Text { "{@shortfall}/{@excused}/{@owed}/{@unexplained}" }
+
 fn SeenWeek.report_line(self) -> Text {
   "{@week},{@school_name},{@student_number},{@student_name},{@service},{@weekly_minutes},"
     + "{@open_days},{@required},{@delivered},{@credited},{@shortfall}"
@@ -339,12 +458,26 @@ fn sessions_in(reply: Reply) -> List<SeenSession> {
   json.decode<List<SeenSession>>(reply.json_at("items"))
 }
 
+fn misses_in(reply: Reply) -> List<SeenMiss> { json.decode<List<SeenMiss>>(reply.json_at("items")) }
+
+// There are at most four items, so this takes one page or two.
+fn owed_in_pages(query: Str) -> List<SeenOwed> {
+  var items = List<SeenOwed>(), after = ""
+  loop {
+    page = admin().get("/owed?{query}&limit=2&after={after}")
+    items += json.decode<List<SeenOwed>>(page.json_at("items"))
+    after = json.parse(page.body).at("next").opt_text() else return items
+  }
+}
+
 fn Model.compare(self, choice: Choice) {
   (query, ended) = (choice.query(), @today / 7)
   weeks = weeks_in(admin().get("/weeks?{query}"))
   sessions = sessions_in(admin().get("/sessions?{query}"))
   expect weeks == @weeks(choice, ended + 1)
   expect sessions == @sessions(choice)
+  misses = misses_in(admin().get("/missed-sessions?{query}"))
+  expect misses == @missed(choice)
 
   // Whatever the model says, no logged minute is lost or counted twice.
   expect weeks.sum(week => week.delivered + week.credited + week.uncredited)
@@ -353,11 +486,16 @@ fn Model.compare(self, choice: Choice) {
   (page, file) = (admin().get("/shortfalls?{query}"), admin().get("/shortfalls.csv?{query}"))
   if choice.is_reversed() {
     expect bad_field(page) == "from" and bad_field(file) == "from"
+    expect bad_field(admin().get("/owed?{query}")) == "from"
   } else {
     short = @weeks(choice, ended).filter(week => week.shortfall > 0)
     expect weeks_in(page) == short
     report = csv.rows(file.body, ',')
     expect report[1..].map(cells => cells.join(",")) == short.map(week => week.report_line())
+    with_reasons = csv.rows(admin().get("/shortfalls.csv?{query}&reasons=true").body, ',')
+    expect with_reasons[1..].map(cells => cells.join(","))
+      == short.map(week => "{week.report_line()},{week.excused},{week.owed},{week.unexplained}")
+    expect owed_in_pages(query) == owed_for(@weeks(choice, ended))
   }
 
   for at, parent in @parents {
@@ -366,6 +504,8 @@ fn Model.compare(self, choice: Choice) {
     expect weeks_in(parent.get("/weeks?{query}")) == weeks.filter(week => own.has(week.student_id))
     expect sessions_in(parent.get("/sessions?{query}"))
       == sessions.filter(session => own.has(session.student_id))
+    expect misses_in(parent.get("/missed-sessions?{query}"))
+      == misses.filter(missed => own.has(missed.student_id))
   }
 }
 
@@ -422,17 +562,74 @@ data LateVisit {
   makeup_for: Which?,
 }
 
+fn LateVisit.visit(self) -> Visit {
+  Visit {
+    care: @care else bo_occupational,
+    day: 14 + (@days_later else 0),
+    start: @start,
+    minutes: @minutes,
+    makeup_for: @makeup_for,
+  }
+}
+
 type LateVisits = List<LateVisit> where 8 <= it.size <= 16
 
 test "a session is refused just if one of its minutes has been counted" (visits: LateVisits) {
   set_time_limit(5m)
-  play(visits.map(late => :visit(Visit {
-    care: late.care else bo_occupational,
-    day: 14 + (late.days_later else 0),
-    start: late.start,
-    minutes: late.minutes,
-    makeup_for: late.makeup_for,
-  })))
+  play(visits.map(late => :visit(late.visit())))
+}
+
+// The same, where each entry that has a reason is a missed session.
+type LateEntries = List<(LateVisit, ReasonNumber?)> where 8 <= it.size <= 16
+
+test "no minute is shared by sessions that were given or missed" (entries: LateEntries) {
+  set_time_limit(5m)
+  play(entries.map(((late, why)) => {
+    visit = late.visit()
+    reason = why else return :visit(visit)
+    :miss(Miss {
+      care: visit.care,
+      day: visit.day,
+      start: visit.start,
+      minutes: visit.minutes,
+      reason,
+    })
+  }))
+}
+
+// These all happen to one week of Bo's occupational therapy, so that they meet.
+type Weekday = Int where 0 <= it <= 4
+type Hour = Int where 8 <= it <= 15
+type PartOfHour = Int where 1 <= it <= 40
+
+type WeekEvent =
+  | miss(Weekday, Hour, PartOfHour, ReasonNumber)
+  | give(Weekday, Hour, PartOfHour)
+  | make_up(Hour, PartOfHour)
+  | toggle(Which, Weekday)
+  | transfer(Which, FewWeekly)
+  | remove_oldest_miss
+
+type WeekEvents = List<WeekEvent> where 8 <= it.size <= 16
+
+fn WeekEvent.action(self) -> Action {
+  care = bo_occupational
+  match self {
+    :miss(day, hour, minutes, reason) =>
+      :miss(Miss { care, day, start: hour * 60, minutes, reason })
+    :give(day, hour, minutes) => :visit(Visit { care, day, start: hour * 60, minutes })
+    :make_up(hour, minutes) =>
+      :visit(Visit { care, day: 14, start: hour * 60, minutes, makeup_for: 0 })
+    :toggle(school, day) => :toggle(DayOff { school, day })
+    :transfer(school, weekly) => :plan(Plan { care, school, weekly, ends: (0, 0) })
+    :remove_oldest_miss => :remove_oldest_miss
+  }
+}
+
+test "what's excused, owed and unexplained follows the week as it stands" (events: WeekEvents) {
+  set_time_limit(5m)
+  first: List<WeekEvent> = [:miss(0, 8, 20, 1), :miss(1, 8, 20, 2)]
+  play((first + events).map(event => event.action()))
 }
 
 type Searches = List<(Choice, Typo)> where 4 <= it.size <= 8
@@ -476,6 +673,8 @@ test "the ledger agrees with the model as parents gain and lose children" {
   play([
     :visit(Visit { care: ann_speech, day: 0, minutes: 10 }),
     :visit(Visit { care: bo_speech, day: 7, minutes: 20 }),
+    :miss(Miss { care: ann_speech, day: 2, minutes: 10, reason: 0 }),
+    :miss(Miss { care: bo_occupational, day: 8, minutes: 20, reason: 3 }),
     :relink(Link { parent: 0, student: 0 }),
     :search(Choice { student: 1 }),
     :relink(Link { parent: 1, student: 0 }),
