@@ -319,7 +319,8 @@ pub Migrations is db.Schema {
     db_rules.on_update("moved_session_overlaps_no_missed", "session", overlaps_no_missed_session),
     db_rules.on_insert("new_missed_overlaps_none", "missed_session", missed_overlaps_nothing),
     db_rules.on_update("moved_missed_overlaps_none", "missed_session", missed_overlaps_nothing),
-    // Zero is right for each week that's already stored, so no row has to be rewritten.
+    // Zero is right for each week that's already stored, so no row has to be rewritten. An older
+    // build could close a day and leave its minutes excused, so it must not start.
     db.step(
       "add_ledger_reasons",
       """
@@ -327,20 +328,27 @@ pub Migrations is db.Schema {
           add column excused bigint not null default 0,
           add column explained bigint not null default 0
         """,
-    ),
+    ).block_rollback(),
+    // In a week with a closure, this is only a limit. If it read the closures too, its three tables
+    // would have just the week in common, and all of the district's writes to one would take turns.
     db_rules.always(
       "reasons_follow_missed_sessions",
       "ledger",
       """
         (
-          select ledger.excused = least(ledger.shortfall, coalesce(sum(minutes) filter (
-              where reason in ('student_absent', 'student_refused')), 0))
-            and ledger.explained = least(ledger.shortfall - ledger.excused, coalesce(
-              sum(minutes) filter (where reason in ('therapist_absent', 'school_event')), 0))
-          from missed_session
-          where student_id = ledger.student_id and service = ledger.service and week = ledger.week
-            and date not in (
-              select day from closure where school_id = ledger.school_id and week = ledger.week))
+          select ledger.excused between 0 and most.excused
+            and ledger.explained between 0 and most.explained
+            and (ledger.open_days < 5
+              or (ledger.excused = most.excused and ledger.explained = most.explained))
+          from (
+            select
+              least(ledger.shortfall, coalesce(sum(minutes) filter (
+                where reason in ('student_absent', 'student_refused')), 0)) as excused,
+              least(ledger.shortfall - ledger.excused, coalesce(sum(minutes) filter (
+                where reason in ('therapist_absent', 'school_event')), 0)) as explained
+            from missed_session
+            where student_id = ledger.student_id and service = ledger.service
+              and week = ledger.week) most)
         """,
     ),
   ]

@@ -4,8 +4,8 @@ import sql
 import server/scenarios { anonymous, becomes_true, checkpoint, start }
 import server/test_db
 import ./district {
-  admin, enroll, enroll_with_mandate, fake_keys, figures, listed, log, mandate, miss, open_school,
-  weekly, with_old_database, with_server,
+  admin, close, enroll, enroll_with_mandate, fake_keys, figures, listed, log, mandate, miss,
+  open_school, weekly, with_old_database, with_server,
 }
 
 with scenarios, Keys, KeyChecks = fake_keys()
@@ -188,24 +188,25 @@ test "the database refuses a week whose reasons disagree with its missed session
     ann = enroll_with_mandate("ann")
     _ = miss(admin(), ann, "2027-02-02", "student_absent", 40)
     _ = miss(admin(), ann, "2027-02-09", "school_event", 40)
-    changes: List<List<Sql>> = [
-      ["update ledger set excused = 60"],
-      ["update ledger set excused = 0"],
-      ["update ledger set explained = 0"],
-      ["update missed_session set reason = 'student_refused'"],
-      ["delete from missed_session where id = 1"],
-      ["delete from missed_session where id = 2"],
-      // The week is settled in every other way.
-      [
-        "insert into closure values (1, '2027-02-02')",
-        "update ledger set open_days = 4, required = 48, shortfall = 48 where week = '2027-02-01'",
-      ],
+    _ = miss(admin(), ann, "2027-02-16", "student_refused", 10)
+    _ = close(1, "2027-02-19")
+    writes: List<Sql> = [
+      "update ledger set excused = 41 where excused = 40",
+      "update ledger set excused = 39 where excused = 40",
+      "update ledger set explained = 0",
+      "update missed_session set reason = 'student_refused'",
+      "delete from missed_session where id = 1",
+      "delete from missed_session where id = 2",
+      // These are in the week that has a closure.
+      "update ledger set excused = 11 where open_days = 4",
+      "update ledger set excused = -1 where open_days = 4",
+      "update ledger set explained = 1 where open_days = 4",
     ]
-    for writes in changes {
-      expect refusal(writes).contains("reasons_follow_missed_sessions")
+    for write in writes {
+      expect refusal([write]).contains("reasons_follow_missed_sessions")
     }
 
-    expect figures() == "60/40/20/20 60/0/60/20 60/0/60/60 60/0/60/60"
+    expect figures() == "60/40/20/20 60/0/60/20 48/10/38/38 60/0/60/60"
   })
 }
 
