@@ -74,9 +74,15 @@ def give_therapy(student):
     call("POST", "/sessions", session | {"date": day(2), "minutes": 45, "makeup_for": day(1)})
 
 
-def outcome(session):
+def miss_therapy(student):
+    missed = {"student_id": student, "service": "speech", "start": "09:00", "minutes": 20}
+    call("POST", "/missed-sessions", missed | {"date": day(4), "reason": "student_absent"})
+    call("POST", "/missed-sessions", missed | {"date": day(5), "reason": "therapist_absent"})
+
+
+def outcome(entry):
     try:
-        call("POST", "/sessions", session)
+        call("POST", "/missed-sessions" if "reason" in entry else "/sessions", entry)
         return "logged"
     except urllib.error.HTTPError as refusal:
         return json.load(refusal).get("code")
@@ -90,6 +96,27 @@ def fill_a_day(student):
             "start": f"{minute // 60:02}:{minute % 60:02}", "minutes": 1}
         outcomes = in_parallel(outcome, [session, session | {"makeup_for": day(2)}])
         assert sorted(outcomes) == ["already_logged", "logged"], outcomes
+
+
+def race_with_absences(student):
+    """Each minute of two hours is claimed at once by a makeup and a missed session."""
+    for minute in range(120):
+        entry = {
+            "student_id": student, "service": "occupational", "date": day(7),
+            "start": f"{minute // 60:02}:{minute % 60:02}", "minutes": 1}
+        rivals = [entry | {"makeup_for": day(6)}, entry | {"reason": "student_absent"}]
+        outcomes = in_parallel(outcome, rivals)
+        assert sorted(outcomes) == ["already_logged", "logged"], outcomes
+
+
+def owed(query):
+    items, after = [], ""
+    while after is not None:
+        page = call("GET", f"/owed?{query}&after={after}")
+        items += page["items"]
+        after = page.get("next")
+    assert all(item["owed"] == sum(week["owed"] for week in item["weeks"]) for item in items)
+    return items
 
 
 def report(query):
@@ -114,6 +141,16 @@ def run():
     assert len(rows) == STUDENTS * (WEEKS - 1), len(rows)
     assert sum(int(row["shortfall"]) for row in rows) == STUDENTS * (6 + 32 * (WEEKS - 2))
 
+    # Reasons leave the report as it was, and 20 of each child's minutes are no longer owed.
+    timed("missed sessions", lambda: in_parallel(miss_therapy, students))
+    assert report("service=speech") == rows
+    rows = report("service=speech&reasons=true")
+    total = 6 + 32 * (WEEKS - 2) - 20
+    assert sum(int(row["unexplained"]) for row in rows) == STUDENTS * (total - 20)
+    for limit in [200, 70]:
+        items = timed(f"what's owed, by {limit}", lambda: owed(f"limit={limit}"))
+        assert [(item["student_id"], item["owed"]) for item in items] == [(id, total) for id in sorted(students)]
+
     # This is the longest and largest mandate that's allowed.
     timed("ten years", lambda: set_mandate(students[0], school, "occupational", 10_080, 522))
     assert [row["shortfall"] for row in report(f"service=occupational&to={day(1)}")] == ["8064", "10080"]
@@ -121,6 +158,10 @@ def run():
     timed("a full day", lambda: fill_a_day(students[0]))
     rows = report(f"service=occupational&from={day(2)}&to={day(3)}")
     assert sum(int(row["shortfall"]) for row in rows) == 2 * 10_080 - 24 * 60
+
+    timed("racing absences", lambda: race_with_absences(students[0]))
+    [item] = owed(f"service=occupational&from={day(6)}&to={day(7)}")
+    assert item["owed"] == 2 * 10_080 - 120, item
 
     address = {"email": "pat@example.com"}
     call("POST", f"/students/{students[-1]}/parents", address)
