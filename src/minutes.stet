@@ -95,6 +95,16 @@ pub fn balance(week: Week, weekly: WeeklyMinutes, closures: [Day], sessions: [Se
 pub data Accounted { excused: Int, explained: Int }
 pub Accounted is Row
 
+// The minutes missed on that week's open school days, for any of these reasons.
+spec fn missed_for(reasons: [Reason], week: Week, closures: [Day], missed: [MissedSession]) -> Int {
+  missed.sum(session => {
+    day = session.date.day_number()
+    was_open = week.day_number() <= day < week.day_number() + 5
+      and closures.all(closed => closed.day_number() != day)
+    if was_open and reasons.has(session.reason) { session.minutes } else { 0 }
+  })
+}
+
 // `missed` may have those of other weeks and of closed days too, which count for nothing.
 pub fn account_for(
   shortfall: Int,
@@ -102,6 +112,22 @@ pub fn account_for(
   closures: [Day],
   missed: [MissedSession],
 ) -> Accounted {
+  require shortfall >= 0
+
+  spec childs = missed_for([:student_absent, :student_refused], week, closures, missed)
+  spec districts = missed_for([:therapist_absent, :school_event], week, closures, missed)
+  claim result.excused == min(childs, shortfall)
+  claim result.explained == min(districts, shortfall - result.excused)
+
+  // No minute is accounted for twice, or that isn't missing.
+  claim result.excused >= 0 and result.explained >= 0
+  claim result.excused + result.explained <= shortfall
+
+  // The district can't let itself off.
+  claim if missed.all(session => session.reason is :therapist_absent | :school_event) {
+    result.excused == 0
+  }
+
   by_child = missed.sum(session => session.counted_in(week, closures, is_childs: true))
   by_district = missed.sum(session => session.counted_in(week, closures, is_childs: false))
   excused = min(by_child, shortfall)
@@ -118,6 +144,10 @@ pub data Standing { balance: Flat<Balance>, excused: Int, owed: Int, unexplained
 pub Standing is Json
 
 pub fn standing(figures: Balance, accounted: Accounted) -> Standing {
+  claim result.balance.value == figures and result.excused == accounted.excused
+  claim result.excused + result.owed == figures.shortfall
+  claim result.unexplained + accounted.explained == result.owed
+
   owed = figures.shortfall - accounted.excused
   Standing {
     balance: Flat(figures),
@@ -213,4 +243,19 @@ pub proof fn a_session_counts_once(
     with_it.delivered == without.delivered
       and with_it.credited == without.credited + min(added.minutes, without.shortfall)
   }
+}
+
+// Whatever lowers a week's shortfall, as a makeup does, pays off what's owed before what's excused.
+pub proof fn owed_is_paid_first(
+  shortfall: Int,
+  paid: Int,
+  week: Week,
+  closures: [Day],
+  missed: [MissedSession],
+) {
+  require 0 <= paid <= shortfall
+
+  spec owed_before = shortfall - account_for(shortfall, week, closures, missed).excused
+  spec owed_after = shortfall - paid - account_for(shortfall - paid, week, closures, missed).excused
+  claim owed_after == max(owed_before - paid, 0)
 }
