@@ -58,7 +58,8 @@ None.
 - `excused`, `owed` and `unexplained` follow the week as it now stands, so a makeup pays off `owed`
   first, and may name a week that's wholly excused. Missed minutes don't carry over to another week.
 - In `/owed`, equal totals go by student id, and then by service. Filters pick the weeks before
-  they're totaled, and a page never splits an item.
+  they're totaled, and a page never splits an item. One whose total changes between two pages may
+  be on both, or on neither.
 - All staff work for the whole district, with no caseloads or schools of their own.
 - A therapist removes only their own sessions, given or missed, and a coordinator anyone's. A removed
   one isn't kept, even if its week was reported.

@@ -1,11 +1,13 @@
 # Therapy Minutes Ledger
 
 An HTTP service on Postgres that compares the therapy minutes that each child got with the weekly
-mandate in their plan. Therapists log sessions and makeups, coordinators download the shortfalls for
-the state report, and parents confirm their email address to see their own child's weeks.
+mandate in their plan. Therapists log sessions and makeups, record why a session was missed, and see
+what's still owed. Coordinators download the shortfalls for the state report, and parents confirm
+their email address to see their own child's weeks.
 
 ## Running it
 `stet build` writes the program to tmp/main. It needs Postgres 14 or later, and makes its own tables.
+Stop any build from before missed sessions when you upgrade. It won't start again afterward.
 
 | Setting | What it is |
 |-|-|
@@ -30,12 +32,17 @@ Once it's ready:
     api /schools/1/closures/2026-09-07 -X PUT
     api /sessions --json '{"student_id":1,"service":"speech","date":"2026-09-08","start":"09:00","minutes":30}'
     api /sessions --json '{"student_id":1,"service":"speech","date":"2026-09-15","start":"09:00","minutes":10,"makeup_for":"2026-09-07"}'
+    api /missed-sessions --json '{"student_id":1,"service":"speech","date":"2026-09-16","start":"09:00","minutes":30,"reason":"student_absent"}'
+    api /missed-sessions --json '{"student_id":1,"service":"speech","date":"2026-09-17","start":"09:00","minutes":20,"reason":"therapist_absent"}'
     api '/shortfalls.csv?school_id=1&service=speech'
+    api '/shortfalls.csv?reasons=true'
+    api /owed
     api /students/1/parents --json '{"email":"pat@example.com"}'
     curl -s 127.0.0.1:8080/parents/code --json '{"email":"pat@example.com"}'
 
-The report has the first week 8 minutes short of 48, and the second 60 short. The parent's code is in
-the log. With it in `CODE`:
+The report has the first week 8 minutes short of 48, and the second 60 short. Of those 60, Ann's
+absence excuses 30, and the other 30 are owed, with 10 unexplained. So `/owed` has 38 minutes of her
+speech. The parent's code is in the log. With it in `CODE`:
 
     token=$(curl -s 127.0.0.1:8080/parents/token --json '{"email":"pat@example.com","code":"'$CODE'"}' | jq -r .token)
     curl -s 127.0.0.1:8080/weeks -H "Authorization: Bearer $token"
@@ -49,9 +56,11 @@ named by its Monday.
 | Anyone | `POST /parents/code` | `email`. Mails a code |
 | Anyone | `POST /parents/token` | `email`, `code`. Returns a bearer `token` |
 | Parent | `DELETE /parents/token` | Signs out |
-| Parent or staff | `GET /students`, `/weeks`, `/sessions` | A parent gets only their own children's |
+| Parent or staff | `GET /students`, `/weeks`, `/sessions`, `/missed-sessions` | A parent gets only their own children's |
 | Therapist | `POST /sessions` | `student_id`, `service`, `date`, `start` as `HH:MM`, `minutes`, and for a makeup, the week `makeup_for` |
-| Therapist | `DELETE /sessions/:id` | Removes a mistaken entry |
+| Therapist | `POST /missed-sessions` | `student_id`, `service`, `date`, `start`, `minutes`, `reason` |
+| Therapist | `DELETE /sessions/:id`, `/missed-sessions/:id` | Removes a mistaken entry |
+| Therapist | `GET /owed` | Each student and service's total `owed`, largest first, with the ended `weeks` that it's for |
 | Therapist | `GET /schools`, `/schools/:id/closures`, `/services`, `/students/:id/mandates` | |
 | Coordinator | `GET /shortfalls`, `/shortfalls.csv` | The weeks that ended short |
 | Coordinator | `POST /schools` | `name` |
@@ -64,15 +73,29 @@ named by its Monday.
 | Admin | `GET`, `POST /accounts` | `name`, and a `role` of `therapist` or `coordinator` |
 | Admin | `POST`, `DELETE /accounts/:id/token` | Issues or revokes the account's token |
 
-Weeks, sessions and shortfalls are filtered by `student_id`, `school_id`, `service`, `from` and `to`.
-A filter with an empty value is no filter. A list has up to `limit` `items`, and at most 200. Its
-`next` is the following page's `after`. Send a write with an `idempotency-key` header to make it safe
-to retry. `GET /healthz` says that the server is up, even if the database isn't.
+Weeks, sessions, missed sessions, shortfalls and what's owed are filtered by `student_id`,
+`school_id`, `service`, `from` and `to`. A filter with an empty value is no filter. A list has up to
+`limit` `items`, and at most 200. Its `next` is the following page's `after`. Send a write with an
+`idempotency-key` header to make it safe to retry. `GET /healthz` says that the server is up, even if
+the database isn't.
 
-The two reports refuse a mistyped filter with 400, and name it in `field`. That's a student, school or
-service that the district doesn't have, a `from` whose week is after that of `to`, or a name that the
-route doesn't take. `/shortfalls.csv` takes no `limit` or `after`. The other lists skip an unknown
-name, and are empty for an unknown value.
+The two reports and `/owed` refuse a mistyped filter with 400, and name it in `field`. That's a
+student, school or service that the district doesn't have, a `from` whose week is after that of `to`,
+or a name that the route doesn't take. `/shortfalls.csv` takes no `limit` or `after`. The other lists
+skip an unknown name, and are empty for an unknown value.
+
+A missed session's `reason` is either the child's, `student_absent` or `student_refused`, or the
+district's, `therapist_absent` or `school_event`. It never changes a week's shortfall, but divides it:
+
+| Figure | What it is |
+|-|-|
+| `excused` | The minutes missed that week for the child's reasons, but at most the shortfall |
+| `owed` | The shortfall less `excused` |
+| `unexplained` | `owed` less the minutes missed that week for the district's reasons, but at least 0 |
+
+They're in `/weeks`, `/shortfalls` and each reply's `balance`. `/shortfalls.csv` only has them, as its
+last columns, if it's given `reasons=true`. `false` or an empty value adds nothing, and any other gets
+400.
 
 The state's program reads the CSV, so student numbers are written bare. To open it in a spreadsheet,
 import the `student_number` column as text, or it loses leading zeros and long numbers are rounded.
@@ -85,13 +108,25 @@ import the `student_number` column as text, or it loses leading zeros and long n
 - A session changes only one week. An ordinary one adds all of its minutes to its own week's
   delivered minutes. A makeup adds to the named week's credit, up to the shortfall.
 
+**Proved,** of the division of one week's shortfall, given its closures and missed sessions:
+- It excuses just what the child missed on that week's open school days, up to the shortfall. The
+  district's reasons excuse nothing, and only make what's owed less unexplained.
+- In a reply's `balance`, the excused and owed minutes add up to the shortfall, and the other figures
+  are left as they were calculated, which is without the missed sessions.
+- When the shortfall falls, as by a makeup, what's owed is paid off first.
+
+The lists and the CSV work out `owed` and `unexplained` in SQL, which is only tested.
+
 It's also proved that the list of a mandate's weeks has each one from its first to its last, once,
 and that, given the day's sessions that have starts, a new one is found to be already logged exactly
 when it shares a minute with one. These proofs stop at the database. Loading a week's facts and
-saving its result are checked there. Finding the day's sessions is only tested.
+saving its result are checked there, as far as is said below. Finding the day's sessions, given or
+missed, is only tested.
 
 The ledger can't tell that a time is false, so one session that's entered under two different times
-counts twice. A session from before starts were recorded has none, and overlaps nothing.
+counts twice. A session from before starts were recorded has none, and overlaps nothing. Nor can the
+ledger tell that a reason is false. If a therapist records their own absence as the child's, those
+minutes are excused and leave `/owed`, though the week stays on the state report.
 
 **Proved,** of who sees a child:
 - A parent's token is only made after the library has accepted a code for the same address.
@@ -99,8 +134,8 @@ counts twice. A session from before starts were recorded has none, and overlaps 
   It never passes for one of the staff's.
 - Only a therapist, a coordinator or the admin gets the whole district. A role that's added to the
   table `Role` sees no child, or else fails the proof.
-- Each query behind `GET /students`, `/weeks` and `/sessions` is given a rule that passes a child's
-  rows only if the caller is staff, or is listed as that child's parent.
+- Each query behind `GET /students`, `/weeks`, `/sessions` and `/missed-sessions` is given a rule that
+  passes a child's rows only if the caller is staff, or is listed as that child's parent.
 
 The compiler refuses any other way to a table, apart from those listed in src/main.stet, which either
 take one of the staff or are for signing in. These proofs stop at the rule. Finding the parent for an
@@ -110,11 +145,14 @@ are only tested. So is that codes are right, expire and work once.
 **Checked by the database at each commit,** whichever program wrote:
 - Each week of each mandate is stored, with the minutes and school of the latest mandate that covers
   it, and no other week is. A mandate is never changed or deleted.
-- Each stored week has exactly the figures that the formulas give for its mandate, closures and
-  sessions. So a makeup's minutes are only `uncredited` once the week is full.
-- Each session belongs to exactly one stored week.
-- Among sessions with a start, each ends by midnight, and no two of one child and service share a
-  minute.
+- Each stored week has exactly the required, delivered, credited and short minutes that the formulas
+  give for its mandate, closures and sessions. So a makeup's minutes are only `uncredited` once the
+  week is full.
+- No week excuses more than its shortfall, or than the child missed in it. If it has no closure, its
+  excused, owed and unexplained minutes are exactly what the formulas give.
+- Each session, given or missed, belongs to exactly one stored week, and a missed one is on a weekday.
+- Among sessions with a start, given or missed, each ends by midnight, and no two of one child and
+  service share a minute.
 
 It can't tell whether a mandate, a closure or a session is true, and its owner can drop these checks.
 When the server adds one about weeks, it checks the stored rows too, and won't start if one fails. If
@@ -127,6 +165,9 @@ that week alone, which works it out anew.
 - The report has just the weeks that ended short, and the right figures for each. The CSV, the lists,
   their filters and each parent's view are compared with a plain model on generated histories, which
   have two services, plans that end or have no minutes, a week in progress, and restarts.
+- A stored week's `excused` and `unexplained` leave out what was missed on a day that's now closed.
+  The same model checks that, and the totals, order and pages of `/owed`.
+- Recording a missed session leaves the state report as it was, and one on a closed day is refused.
 - A report with a mistyped filter is refused, for generated ids, services, names and dates.
 - A student's number or a school's name with white space at either end is refused.
 - An address that a coordinator can list can also be sent a code, and sign in.
@@ -136,6 +177,7 @@ that week alone, which works it out anew.
 - A report that's sent is complete, and a retried makeup counts once, under crashes and lost replies.
 - Roles, the district's time zone, the CSV's format and simultaneous writes.
 
-By hand, a report of 585,000 rows for 15,000 children took under two seconds, and the server about
-80 MB. A report is built in memory, and one of 1.4 million rows got 507, so download one of that size
-a school or a year at a time.
+By hand, a report of 600,000 rows for 15,000 children took about two seconds, and the server about
+90 MB. A report is built in memory, and one of 1.4 million rows got 507, so download one of that size
+a school or a year at a time. Each page of `/owed` totals all the weeks that its filters pick, which
+took a second for those 600,000, and a tenth of that for one school.
