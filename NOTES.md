@@ -1,7 +1,9 @@
 # Notes
 
 ## Open questions
-None.
+- Should a parent be told that their child's session was a group? The ticket gives `grouped_with` to
+  each item of `GET /sessions`, which parents read too, but rule 5 keeps other children from them. So
+  a parent's list names only their own children, and an empty one doesn't mean one-to-one.
 
 ## Rules that must always hold
 1. A week requires the weekly mandate times its open school days, divided by five and rounded up.
@@ -18,6 +20,9 @@ None.
    child missed on that week's open school days.
 10. Recording or removing a missed session never changes a week's required, delivered, credited or
     short minutes, and never takes a week off the state report.
+11. A student is never named on a session that they didn't share a minute of.
+12. Being in a group never changes a week's figures or the state report, and never gets a session
+    refused.
 
 ## Other rules
 - A week runs from Monday to Sunday, and its school days are Monday to Friday.
@@ -60,6 +65,9 @@ None.
 - In `/owed`, equal totals go by student id, and then by service. Filters pick the weeks before
   they're totaled, and a page never splits an item. One whose total changes between two pages may
   be on both, or on neither.
+- Two students' sessions were shared if they have the same service, date and account, and a minute in
+  common, whichever schools and weeks they count toward. One that's missed, or has no start, is shared
+  with nobody.
 - All staff work for the whole district, with no caseloads or schools of their own.
 - A therapist removes only their own sessions, given or missed, and a coordinator anyone's. A removed
   one isn't kept, even if its week was reported.
