@@ -355,6 +355,7 @@ fn query(caller: SignedIn<Text>, name: Str, filter: Filter, order: Str) -> db_qu
     "students" => students_table(rule_for(caller))
     "weeks" => weeks_table(rule_for(caller))
     "sessions" => sessions_table(rule_for(caller))
+    "attendance" => attendance_table(rule_for(caller))
     "missed_sessions" => missed_table(rule_for(caller))
     "guardians" => guardians_table()
     else => panic("each table that a query or a relation names is listed here")
@@ -489,6 +490,47 @@ fn sessions_table(take rule: Filter) -> db_query.Table {
       column("makeup_for", :date),
       column("week", :date),
       column("logged_by", :text),
+    ],
+    rule,
+    relations: [to_guardians("student_id")],
+  )
+}
+
+// When a student was in a session, and which account logged it. `start` counts from midnight.
+pub data Attendance is Row {
+  id: Int,
+  student_id: Int,
+  student_name: Text,
+  account_id: Int,
+  service: Text,
+  date: Date,
+  start: Int,
+  minutes: Int,
+}
+
+// It leaves out the sessions from before starts were recorded.
+pub fn visible_attendance(viewer: Viewer) -> db_query.Query {
+  query(viewer.caller, "attendance", filters.everything(), "id")
+}
+
+fn attendance_table(take rule: Filter) -> db_query.Table {
+  rows: sql.Rows<Attendance> = """
+    select session.id, student_id, student.name as student_name, logged_by as account_id, service,
+      date, date_part('epoch', start)::bigint / 60 as start, minutes
+    from {Sessions.rows()} join {Students.rows()} on student.id = session.student_id
+    where start is not null
+    """
+  db_query.table(
+    rows,
+    fields: [
+      column("id", :int),
+      column("student_id", :int),
+      column("student_name", :text),
+      column("account_id", :int),
+      column("service", :text),
+      column("date", :date),
+      column("start", :int),
+      column("minutes", :int),
     ],
     rule,
     relations: [to_guardians("student_id")],

@@ -108,6 +108,20 @@ pub fn figures(list: Str = "/weeks") -> Text {
   List.filled_by(reply.int_at("items.size"), at => figures_at(reply, "items.{at}")).join(" ")
 }
 
+// Returns each listed session's `grouped_with` as names, such as "[Ben Cy] []".
+pub fn grouped(reply: Reply) -> Text {
+  List
+    .filled_by(reply.int_at("items.size"), at => {
+      path = "items.{at}.grouped_with"
+      names = List.filled_by(reply.int_at("{path}.size"), mate => {
+        reply.text_at("{path}.{mate}.student_name")
+      })
+
+      "[{names.join(" ")}]"
+    })
+    .join(" ")
+}
+
 pub fn close(school_id: Int, day: Str) -> Reply {
   admin().put("/schools/{school_id}/closures/{day}", "")
 }

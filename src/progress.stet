@@ -1,16 +1,19 @@
 // How each week compares with its mandate, and its sessions, both given and missed.
 import filters { Filter }
-import server/db { Page }
+import format { Flat }
+import json { Json }
+import server/db { Page, Tx }
 import server/http
 import server/verbs { Verbs }
 import ./access { MissedRow, SessionRow, Viewer, WeekRow }
 import ./calendar { Day }
+import ./groups { Groupmate }
 import ./inputs { Paging, Service }
 import ./local_time
 
 pub fn add_routes(edit router: http.Router<Text>) {
   router.read("GET /weeks", list_weeks)
-  router.read("GET /sessions", list_sessions)
+  router.query("GET /sessions", list_sessions)
   router.read("GET /missed-sessions", list_missed)
 }
 
@@ -44,9 +47,22 @@ fn list_weeks(viewer: Viewer, search: Search, paging: Paging) -> Page<WeekRow> {
   access.visible_weeks(viewer, search.and_also(has_begun)).page<WeekRow>(paging.page())
 }
 
-fn list_sessions(viewer: Viewer, search: Search, paging: Paging) -> Page<SessionRow> {
+data ListedSession is Json { session: Flat<SessionRow>, grouped_with: List<Groupmate> }
+
+fn list_sessions(
+  viewer: Viewer,
+  edit tx: Tx,
+  search: Search,
+  paging: Paging,
+) -> Page<ListedSession> {
   filter = search.and_also(filters.everything())
-  access.visible_sessions(viewer, filter).page<SessionRow>(paging.page())
+  page = access.visible_sessions(viewer, filter).page_in<SessionRow>(edit tx, paging.page())
+  var items = List<ListedSession>()
+  for at, grouped_with in take groups.load(edit tx, viewer, page.items) {
+    items.push(ListedSession { session: Flat(page.items[at]), grouped_with })
+  }
+
+  Page { items, next: page.next }
 }
 
 fn list_missed(viewer: Viewer, search: Search, paging: Paging) -> Page<MissedRow> {
