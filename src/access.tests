@@ -92,7 +92,7 @@ test "a parent can't tell that another child gets therapy" {
       reply = admin().post("/students", `{"number":"1001","name":"ann"}`)
       ann = reply.int_at("id")
       expect mandate(ann, elm, 45).status() == 201
-      expect log(admin(), ann, "2027-02-09", 20).status() == 201
+      expect log(admin(), ann, "2027-02-09", 20).status() == 201  // She's in a group with Bo.
       expect log(admin(), ann, "2027-02-10", 25, makeup_for: "2027-02-01").status() == 201
       expect miss(admin(), ann, "2027-02-11").status() == 201
       expect link_parent(ann, "sam@example.com").status() == 201

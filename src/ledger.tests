@@ -4,8 +4,8 @@ import keys { KeyChecks }
 import time { Date }
 import server/scenarios { Reply, TestClient, kill, move_clock, start }
 import ./district {
-  admin, bad_field, close, confirmed_parent, enroll, fake_keys, figures_at, link_parent, listed,
-  log, mandate, miss, open_school, with_server,
+  admin, bad_field, close, confirmed_parent, enroll, fake_keys, figures_at, hire, link_parent,
+  listed, log, mandate, miss, open_school, with_server,
 }
 
 with scenarios, Keys, KeyChecks = fake_keys()
@@ -43,6 +43,7 @@ data Visit {
   start: MinuteNumber = 540,
   minutes: FewMinutes,
   makeup_for: WeekNumber? = none,
+  account: Which = 0,
 }
 
 data Miss {
@@ -101,6 +102,7 @@ data Model {
   visits: List<(Int, Visit)> = [],
   misses: List<(Int, Miss)> = [],
   days_off: List<DayOff> = [],
+  accounts: List<TestClient>,
   parents: List<TestClient> = [],
   links: List<Link> = [],
 }
@@ -134,7 +136,10 @@ data SeenSession is Json {
   start: Text,
   minutes: Int,
   makeup_for: Text?,
+  grouped_with: List<SeenMate>,
 }
+
+data SeenMate is Json { student_id: Int, student_name: Text }
 
 data SeenMiss is Json {
   id: Int,
@@ -302,7 +307,8 @@ fn Model.log(edit self, visit: Visit) {
   service = service_names[visit.care.service]
   named = visit.makeup_for.map(week => date_of(week * 7))
   (date, at) = (date_of(visit.day), time_of(visit.start))
-  reply = log(admin(), visit.care.student + 1, date, visit.minutes, service, named, at)
+  reply =
+    log(@accounts[visit.account], visit.care.student + 1, date, visit.minutes, service, named, at)
   refusals = @refusals(visit)
   if visit.taken().has(1440) {
     expect bad_field(reply) == "start"
@@ -397,6 +403,25 @@ fn Model.weeks(self, choice: Choice, count: Int) -> List<SeenWeek> {
   weeks
 }
 
+fn Model.grouped_with(self, visit: Visit) -> List<SeenMate> {
+  var mates = List<SeenMate>()
+  for student, student_name in student_names {
+    was_there = @visits.any(((_, other)) => {
+      other.care.student == student
+        and other.care.service == visit.care.service
+        and other.day == visit.day
+        and other.account == visit.account
+        and other.taken().has_any(visit.taken())
+    })
+
+    if was_there and student != visit.care.student {
+      mates.push(SeenMate { student_id: student + 1, student_name })
+    }
+  }
+
+  mates
+}
+
 fn Model.sessions(self, choice: Choice) -> List<SeenSession> {
   @visits
     .filter(((_, visit)) => @chosen_week(choice, visit.care, visit.week()) is not none)
@@ -410,6 +435,7 @@ fn Model.sessions(self, choice: Choice) -> List<SeenSession> {
       start: time_of(visit.start),
       minutes: visit.minutes,
       makeup_for: visit.makeup_for.map(week => date_of(week * 7)),
+      grouped_with: @grouped_with(visit),
     })
 }
 
@@ -503,7 +529,11 @@ fn Model.compare(self, choice: Choice) {
     expect listed(parent.get("/students"), "id") == own.map(id => "{id}").join(" ")
     expect weeks_in(parent.get("/weeks?{query}")) == weeks.filter(week => own.has(week.student_id))
     expect sessions_in(parent.get("/sessions?{query}"))
-      == sessions.filter(session => own.has(session.student_id))
+      == sessions.filter(session => own.has(session.student_id)).map(session => SeenSession {
+        ..session,
+        grouped_with: session.grouped_with.filter(mate => own.has(mate.student_id)),
+      })
+
     expect misses_in(parent.get("/missed-sessions?{query}"))
       == misses.filter(missed => own.has(missed.student_id))
   }
@@ -528,8 +558,10 @@ fn play(actions: [Action]) {
     for at, name in student_names { expect enroll(name) == at + 1 }
     for at, name in school_names { expect open_school(name) == at + 1 }
 
+    // The two accounts have the same name.
+    var model = Model { accounts: [admin(), hire("admin", "therapist")] }
+
     // No parent begins with the child whose id is the same as theirs.
-    var model = Model {}
     for (parent, student) in [(0, 1), (1, 0)] {
       model.parents.push(confirmed_parent(student + 1, parent_names[parent]))
       model.links.push(Link { parent, student })
@@ -595,6 +627,23 @@ test "no minute is shared by sessions that were given or missed" (entries: LateE
       reason,
     })
   }))
+}
+
+// The same minutes again, for either child, and mostly from one account. Pat is a parent of both
+// children, and Sam only of Ann.
+type GroupVisits = List<(LateVisit, Which, Which?)> where 8 <= it.size <= 16
+
+test "a session is grouped with just the children who shared a minute of it" (visits: GroupVisits) {
+  set_time_limit(5m)
+  logged: List<Action> = visits.map(((late, student, account)) => :visit(Visit {
+    ..late.visit(),
+    care: late.care else Care { student, service: 0 },
+    account: account else 0,
+  }))
+
+  first: List<Action> = [:relink(Link { parent: 0, student: 0 })]
+  last: List<Action> = [:search(Choice { student: 0 }), :search(Choice { student: 1, from: 14 })]
+  play(first + logged + last)
 }
 
 // These all happen to one week of Bo's occupational therapy, so that they meet.
