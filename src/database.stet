@@ -351,5 +351,9 @@ pub Migrations is db.Schema {
               and week = ledger.week) most)
         """,
     ),
+    db.step(
+      "index_session_by_account",
+      "create index concurrently if not exists session_by_account on session (logged_by, service, date)",
+    ),
   ]
 }

@@ -4,8 +4,8 @@ import sql
 import server/scenarios { anonymous, becomes_true, checkpoint, start }
 import server/test_db
 import ./district {
-  admin, close, enroll, enroll_with_mandate, fake_keys, figures, listed, log, mandate, miss,
-  open_school, weekly, with_old_database, with_server,
+  admin, close, enroll, enroll_with_mandate, fake_keys, figures, grouped, listed, log, mandate,
+  miss, open_school, weekly, with_old_database, with_server,
 }
 
 with scenarios, Keys, KeyChecks = fake_keys()
@@ -362,5 +362,38 @@ test "a missed session overlaps no session from before starts" {
     upgrade()
     expect miss(admin(), 1, "2026-09-15").status() == 201
     expect miss(admin(), 1, "2026-09-22", minutes: 15).status() == 201
+  })
+}
+
+// The last release that didn't show groups had this many.
+const steps_before_groups = 41
+
+// Cy's session is from before starts were recorded.
+const rows_before_groups: List<Sql> = [
+  "insert into school values (1, 'Elm')",
+  "insert into student values (1, '1001', 'Ann'), (2, '1002', 'Ben'), (3, '1003', 'Cy')",
+  """
+    with plan as (
+        insert into mandate select id, id, 'speech', 1, 60, '2026-09-14', '2026-09-14', 1 from student),
+      weeks as (
+        insert into ledger select id, 'speech', '2026-09-14', 1, 60, 5, 60, 30, 0, 0, 30 from student)
+    insert into session (student_id, service, date, start, minutes, week, logged_by) values
+      (1, 'speech', '2026-09-15', '09:00', 30, '2026-09-14', 1),
+      (2, 'speech', '2026-09-15', '09:00', 30, '2026-09-14', 1),
+      (3, 'speech', '2026-09-15', null, 30, '2026-09-14', 1)
+    """,
+]
+
+test "sessions that were already stored are grouped if they have starts, and reported as they were" {
+  with_old_database(steps_before_groups, rows_before_groups, () => {
+    upgrade()
+    expect grouped(admin().get("/sessions")) == "[Ben] [Ann] []"
+    expect grouped(admin().get("/sessions?student_id=3")) == "[]"
+    expect admin().get("/shortfalls.csv").body
+      == "\u{feff}week,school,student_number,student_name,service,weekly_minutes,open_days,"
+        + "required,delivered,credited,shortfall\r\n"
+        + "2026-09-14,Elm,1001,Ann,speech,60,5,60,30,0,30\r\n"
+        + "2026-09-14,Elm,1002,Ben,speech,60,5,60,30,0,30\r\n"
+        + "2026-09-14,Elm,1003,Cy,speech,60,5,60,30,0,30\r\n"
   })
 }
