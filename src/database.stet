@@ -351,9 +351,10 @@ pub Migrations is db.Schema {
               and week = ledger.week) most)
         """,
     ),
+    // The date comes first, as it roughly does in the table, or Postgres would sooner scan it all.
     db.step(
-      "index_session_by_account",
-      "create index concurrently if not exists session_by_account on session (logged_by, service, date)",
+      "index_session_by_date",
+      "create index concurrently if not exists session_by_date on session (date, logged_by, service)",
     ),
   ]
 }

@@ -13,8 +13,10 @@ import ./local_time
 
 pub fn add_routes(edit router: http.Router<Text>) {
   router.read("GET /weeks", list_weeks)
-  router.query("GET /sessions", list_sessions)
   router.read("GET /missed-sessions", list_missed)
+
+  // If one account enters a whole district's sessions, a page can have millions of names.
+  router.with(http.Options { cpu: 2s }, group => group.query("GET /sessions", list_sessions))
 }
 
 // `from` and `to` may be any days, and stand for the whole weeks that they're in.
