@@ -109,6 +109,12 @@ def race_with_absences(student):
         assert sorted(outcomes) == ["already_logged", "logged"], outcomes
 
 
+def groups(query, token=ADMIN):
+    """Returns each listed session's student, and the others who were in it."""
+    items = call("GET", f"/sessions?{query}", token=token)["items"]
+    return [(item["student_id"], [mate["student_id"] for mate in item["grouped_with"]]) for item in items]
+
+
 def owed(query):
     items, after = [], ""
     while after is not None:
@@ -163,6 +169,18 @@ def run():
     [item] = owed(f"service=occupational&from={day(6)}&to={day(7)}")
     assert item["owed"] == 2 * 10_080 - 120, item
 
+    # One account logged every child's speech at the same time, so they all look like one group.
+    listed = timed("a group of everyone", lambda: groups("service=speech&limit=100"))
+    assert len(listed) == min(100, 2 * STUDENTS)
+    assert all(others == sorted(set(students) - {student}) for student, others in listed)
+
+    # This session shares a minute with each of the 1,440 that the first child had that day.
+    set_mandate(students[1], school, "occupational", 60, WEEKS)
+    call("POST", "/sessions", {
+        "student_id": students[1], "service": "occupational", "date": day(3), "start": "00:00", "minutes": 1440})
+    assert groups(f"service=occupational&student_id={students[1]}") == [(students[1], [students[0]])]
+    assert groups(f"service=occupational&student_id={students[0]}&limit=200") == [(students[0], [students[1]])] * 200
+
     address = {"email": "pat@example.com"}
     call("POST", f"/students/{students[-1]}/parents", address)
     call("POST", "/parents/code", address, token=None)
@@ -170,6 +188,7 @@ def run():
     token = call("POST", "/parents/token", confirmation, token=None)["token"]
     weeks = timed("a parent's weeks", lambda: call("GET", "/weeks", token=token))["items"]
     assert [week["student_id"] for week in weeks] == [students[-1]] * WEEKS
+    assert groups("service=speech", token) == [(students[-1], [])] * 2
 
 
 settings = {"ADMIN_TOKEN": ADMIN, "SMTP": "log", "MAIL_FROM": "ledger@example.org"}
