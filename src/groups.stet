@@ -33,8 +33,32 @@ fn load_nearby(edit tx: Tx, viewer: Viewer, session_ids: [Int]) -> Map<Date, Lis
   rows.group_by(row => row.date)
 }
 
+spec fn is_during(session: Attendance, day: Date, minute: Int) -> Bool {
+  session.date == day and session.start <= minute < session.start + session.minutes
+}
+
+spec fn have_a_minute_in_common(own: Attendance, other: Attendance) -> Bool {
+  any minute: Int {
+    is_during(own, own.date, minute) and is_during(other, own.date, minute)
+  }
+}
+
 fn was_shared(own: Attendance, other: Attendance) -> Bool {
-  max(own.start, other.start) < min(own.start + own.minutes, other.start + other.minutes)
+  claim result
+    == (have_a_minute_in_common(own, other)
+      and own.student_id != other.student_id
+      and own.account_id == other.account_id
+      and own.service == other.service)
+
+  last_start = max(own.start, other.start)
+  first_end = min(own.start + own.minutes, other.start + other.minutes)
+
+  // If they share any minute, they share this one.
+  prove if last_start < first_end {
+    is_during(own, own.date, last_start) and is_during(other, other.date, last_start)
+  }
+
+  last_start < first_end
     and own.student_id != other.student_id
     and own.account_id == other.account_id
     and own.service == other.service
@@ -43,6 +67,23 @@ fn was_shared(own: Attendance, other: Attendance) -> Bool {
 
 // `others` may be in any order, and have any sessions, including `own`.
 fn groupmates(own: Attendance, others: [Attendance]) -> List<Groupmate> {
+  claim every student_id: Int {
+    result.any(mate => mate.student_id == student_id)
+      == others.any(other => other.student_id == student_id and was_shared(own, other))
+  }
+
+  // They're in order, with none twice.
+  claim every at in 1..result.size { result[at - 1].student_id < result[at].student_id }
+
+  // Nobody is named who wasn't there, or under another child's name.
+  claim every mate in result {
+    any other in others {
+      other.student_id == mate.student_id
+        and other.student_name == mate.student_name
+        and have_a_minute_in_common(own, other)
+    }
+  }
+
   var mates = others
     .filter(other => was_shared(own, other))
     .map(other => Groupmate { student_id: other.student_id, student_name: other.student_name })
