@@ -84,6 +84,15 @@ student, school or service that the district doesn't have, a `from` whose week i
 or a name that the route doesn't take. `/shortfalls.csv` takes no `limit` or `after`. The other lists
 skip an unknown name, and are empty for an unknown value.
 
+Each item of `GET /sessions` has `grouped_with`, which lists the other students who were in that
+session, each with `student_id` and `student_name`, once, and in order of id. They're those who have a
+session of the same service and date, logged by the same account, that shares at least one minute
+with this one. Makeups count, but missed sessions don't, and nor do those that have no `start`.
+Filters and paging don't shorten the list, and each child in a group gets all of the minutes.
+- The ledger goes by the account. If one account enters the sessions of several therapists, those at
+  the same time look like a group.
+- A parent's lists name only their own children, so for them an empty one doesn't mean one-to-one.
+
 A missed session's `reason` is either the child's, `student_absent` or `student_refused`, or the
 district's, `therapist_absent` or `school_event`. It never changes a week's shortfall, but divides it:
 
@@ -128,6 +137,12 @@ counts twice. A session from before starts were recorded has none, and overlaps 
 ledger tell that a reason is false. If a therapist records their own absence as the child's, those
 minutes are excused and leave `/owed`, though the week stays on the state report.
 
+**Proved,** of a session's `grouped_with`, given the sessions that were found near it:
+- It names just the other students who shared a minute of it, under the same account and service.
+- Each is named once, and they're in order of id.
+
+Finding those sessions, and putting each list on the right item, are only tested.
+
 **Proved,** of who sees a child:
 - A parent's token is only made after the library has accepted a code for the same address.
 - Once it's been looked up, a parent's token stands for that parent alone, and only until it expires.
@@ -135,7 +150,8 @@ minutes are excused and leave `/owed`, though the week stays on the state report
 - Only a therapist, a coordinator or the admin gets the whole district. A role that's added to the
   table `Role` sees no child, or else fails the proof.
 - Each query behind `GET /students`, `/weeks`, `/sessions` and `/missed-sessions` is given a rule that
-  passes a child's rows only if the caller is staff, or is listed as that child's parent.
+  passes a child's rows only if the caller is staff, or is listed as that child's parent. That includes
+  the query that finds who shared a session.
 
 The compiler refuses any other way to a table, apart from those listed in src/main.stet, which either
 take one of the staff or are for signing in. These proofs stop at the rule. Finding the parent for an
@@ -167,6 +183,8 @@ that week alone, which works it out anew.
   have two services, plans that end or have no minutes, a week in progress, and restarts.
 - A stored week's `excused` and `unexplained` leave out what was missed on a day that's now closed.
   The same model checks that, and the totals, order and pages of `/owed`.
+- The same model checks `grouped_with` for staff and parents, and that being in a group changes no
+  week's figures or report, and gets no session refused.
 - Recording a missed session leaves the state report as it was, and one on a closed day is refused.
 - A report with a mistyped filter is refused, for generated ids, services, names and dates.
 - A student's number or a school's name with white space at either end is refused.
@@ -181,3 +199,7 @@ By hand, a report of 600,000 rows for 15,000 children took about two seconds, an
 90 MB. A report is built in memory, and one of 1.4 million rows got 507, so download one of that size
 a school or a year at a time. Each page of `/owed` totals all the weeks that its filters pick, which
 took a second for those 600,000, and a tenth of that for one school.
+
+Among 600,000 sessions, a page of 200 took about 15 ms with its groups, and 0.1 s if one account had
+entered them all. With all 15,000 children in one group, a page of 100 took 0.6 s and was 83 MB, and
+one of 200 got 507, so ask for a smaller `limit` if that happens.
