@@ -369,8 +369,14 @@ fn expect_refused_report(choice: Choice, typo: Typo) {
   }
 
   query = "{rest.query()}&{name.percent_encode()}={value.percent_encode()}"
+  is_csv_option = name == "reasons" and value is "" | "true" | "false"
   for path in ["/shortfalls", "/shortfalls.csv", "/owed"] {
     reply = admin().get("{path}?{query}")
+    if is_csv_option and path == "/shortfalls.csv" and not choice.is_reversed() {
+      expect reply.status() == 200
+      continue
+    }
+
     expect reply.status() == 400
 
     // A value with no name before it has no field to name.
@@ -686,6 +692,12 @@ type Searches = List<(Choice, Typo)> where 4 <= it.size <= 8
 test "a report has just the rows that were asked for, or names the typo" (searches: Searches) {
   set_time_limit(5m)
   play(searches.flat_map(((choice, typo)) => [:search(choice), :mistype(choice, typo)]))
+}
+
+test "`reasons` is a stray name to every report but the CSV" {
+  values: List<Text> = ["", "true", "false", "maybe"]
+  choice = each(Choice {}, Choice { from: 7, to: 0 })
+  play(values.map(value => :mistype(choice, :stray("reasons", value))))
 }
 
 // A generated history only meets some of these by chance.
