@@ -28,3 +28,40 @@ NOTES.md has the questions, and its first two matter most.
   been filed can't always be made again.
 - Any therapist can read and log sessions for any child, and a day's sessions can add up to more
   than 24 hours.
+
+## 2027-01-07, after missed sessions and groups
+**Tried,** through the built program on Postgres:
+- 6,000 random requests from 12 callers at once. Weeks, reports, `/owed`, groups and a parent's view
+  all matched a separate model. Three writes got 503 for conflicting with others.
+- Odd starts, names, filters and cursors, repeated or misspelled fields, and a misspelled `TZ`.
+- 6,000 children with 528,000 weeks and 900,000 sessions: filtered lists as staff and as parents,
+  groups of 300, and closing a school of 3,000 while its sessions were being logged.
+- Killing the server amid 1,000 writes and retrying them all, and upgrading from before starts.
+- Racing the server from psql at each isolation level. The database refused each overlap.
+- Six slips in a copy of the code, such as giving an expired parent's token a therapist's rank. Every
+  claim was still proved, so README.md now says more exactly where the proofs stop.
+
+**One small bug, not fixed.** The CSV changes some student numbers that begin with an apostrophe, as
+one copied from a spreadsheet may.
+- Input: `POST /students` with `{"number":"'007","name":"Ann"}`, which gets 201. Give her a mandate
+  for a week that has ended, and `GET /shortfalls.csv`.
+- Right answer: the cell `'007`. It isn't a formula, and NOTES.md says "Nothing else is marked, so
+  student numbers are bare."
+- What it did: the cell is `''007`, so the state's program gets a number that isn't hers. `'A12`
+  becomes `''A12` too, though `'12345` is left alone.
+
+**For the owner to decide.** Each was seen, and breaks no written rule. The first three can cost a
+child minutes.
+- A missed session can excuse more than was ever planned. One `student_absent` of 1,440 minutes, as
+  for "out all day", excused the whole of a 60-minute week, and took it off `/owed`. A false reason
+  does the same. The week stays on the state report.
+- One half hour, entered at `09:00` and again at `21:00`, filled a 60-minute week. A session from
+  before starts were recorded also counts twice if it's entered again with a start.
+- One child's hour at `09:00` counted in full as both speech and occupational, from one therapist.
+- A substitute can't log a session that they gave once the absent therapist has recorded it as missed.
+  They get 409, and 404 for removing that entry, so it takes that therapist or a coordinator.
+- A group goes by the account. When a therapist logged one child and the admin the other, it looked
+  like one-to-one. README.md only warns of the reverse.
+- A mistyped year, as in `from=2062-09-07`, gives an empty report with no warning.
+- The state's program gets a file that's made for spreadsheets. It begins with a byte-order mark, which
+  README.md doesn't mention, and the student number `-A12` is written `'-A12`, since it's a formula.
