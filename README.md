@@ -110,53 +110,53 @@ The state's program reads the CSV, so student numbers are written bare. To open 
 import the `student_number` column as text, or it loses leading zeros and long numbers are rounded.
 
 ## What's proved, checked and tested
-**Proved,** of the calculation of one week from its mandate, closures and sessions:
-- The week requires the mandate times its open school days, divided by five and rounded up.
+The proofs cover each calculation, given its inputs. Loading those from the database, and saving,
+showing or acting on the answer, aren't proved. The database checks some of that, as listed below, and
+the rest is only tested.
+
+**Proved,** of a week's minutes:
+- A mandate's weeks are all those from its first to its last, once each.
+- A week requires the mandate times its open school days, divided by five and rounded up.
 - Its makeups, even together, never credit more than it was short, and its shortfall is exactly what
   is still missing.
 - A session changes only one week. An ordinary one adds all of its minutes to its own week's
   delivered minutes. A makeup adds to the named week's credit, up to the shortfall.
+- Among one child's sessions of one service that have starts, a new one is found to be already logged
+  exactly when it shares a minute with another.
 
-**Proved,** of the division of one week's shortfall, given its closures and missed sessions:
-- It excuses just what the child missed on that week's open school days, up to the shortfall. The
-  district's reasons excuse nothing, and only make what's owed less unexplained.
-- In a reply's `balance`, the excused and owed minutes add up to the shortfall, and the other figures
-  are left as they were calculated, which is without the missed sessions.
+**Proved,** of a week's shortfall:
+- Just the minutes missed for the child's reasons, on that week's open school days, are excused, up to
+  the shortfall. The district's reasons excuse nothing, and only lower `unexplained`.
+- The excused and owed minutes add up to the shortfall. That's proved of the calculation behind a
+  reply's `balance`. The lists and the CSV work out `owed` and `unexplained` in SQL, which is only tested.
 - When the shortfall falls, as by a makeup, what's owed is paid off first.
 
-The lists and the CSV work out `owed` and `unexplained` in SQL, which is only tested.
-
-It's also proved that the list of a mandate's weeks has each one from its first to its last, once,
-and that, given the day's sessions that have starts, a new one is found to be already logged exactly
-when it shares a minute with one. These proofs stop at the database. Loading a week's facts and
-saving its result are checked there, as far as is said below. Finding the day's sessions, given or
-missed, is only tested.
-
-The ledger can't tell that a time is false, so one session that's entered under two different times
-counts twice. A session from before starts were recorded has none, and overlaps nothing. Nor can the
-ledger tell that a reason is false. If a therapist records their own absence as the child's, those
-minutes are excused and leave `/owed`, though the week stays on the state report.
-
-**Proved,** of a session's `grouped_with`, given the sessions that were found near it:
-- It names just the other students who shared a minute of it, under the same account and service.
+**Proved,** of a session's `grouped_with`:
+- Of the sessions that were loaded, it names just the other students who shared a minute of this one,
+  under the same account and service.
 - Each is named once, and they're in order of id.
 
-Finding those sessions, and putting each list on the right item, are only tested.
-
 **Proved,** of who sees a child:
-- A parent's token is only made after the library has accepted a code for the same address.
-- Once it's been looked up, a parent's token stands for that parent alone, and only until it expires.
-  It never passes for one of the staff's.
-- Only a therapist, a coordinator or the admin gets the whole district. A role that's added to the
-  table `Role` sees no child, or else fails the proof.
-- Each query behind `GET /students`, `/weeks`, `/sessions` and `/missed-sessions` is given a rule that
-  passes a child's rows only if the caller is staff, or is listed as that child's parent. That includes
-  the query that finds who shared a session.
+- A parent's token is only made after a code for the same address has been accepted.
+- The check of a parent's token passes it as that parent alone, never as staff, and only until it
+  expires. That signing in goes by this check, with the right time, is only tested.
+- Only a caller who is signed in as a therapist, a coordinator or the admin gets the whole district. A
+  role that's added to the code sees no child, or else fails the proof. That each token signs in with
+  the right role, and that a therapist can't do a coordinator's or the admin's work, are only tested.
+- Each query behind `GET /students`, `/weeks`, `/sessions` and `/missed-sessions`, including the one for
+  `grouped_with`, is given a rule: a child's rows pass only for staff, or for that child's listed parents.
+- The code has no other way to a table, apart from the functions listed in src/main.stet.
 
-The compiler refuses any other way to a table, apart from those listed in src/main.stet, which either
-take one of the staff or are for signing in. These proofs stop at the rule. Finding the parent for an
-address or a token, joining a row to its child's parents, and the library's turning the rule into SQL
-are only tested. So is that codes are right, expire and work once.
+So it isn't proved from end to end that a parent never sees another child. The SQL is only tested: that
+it finds the right parent for an address or a token, applies the rule, and gives each row the right
+child's name and parents. So is that codes are right, expire and work once, and that the listed
+functions are only for staff or for signing in.
+
+**What no proof or check can tell** is whether an entry is true:
+- One session that's entered under two different times counts twice. So does one from before starts
+  were recorded, if it's entered again, unless it's an identical makeup.
+- If a therapist records their own absence as the child's, or gives a child's absence too many minutes,
+  those are excused and leave `/owed`, though the week stays on the state report.
 
 **Checked by the database at each commit,** whichever program wrote:
 - Each week of each mandate is stored, with the minutes and school of the latest mandate that covers
@@ -170,10 +170,9 @@ are only tested. So is that codes are right, expire and work once.
 - Among sessions with a start, given or missed, each ends by midnight, and no two of one child and
   service share a minute.
 
-It can't tell whether a mandate, a closure or a session is true, and its owner can drop these checks.
-When the server adds one about weeks, it checks the stored rows too, and won't start if one fails. If
-a week was changed or deleted by hand, use the older build to enter its terms again, in a mandate for
-that week alone, which works it out anew.
+The database's owner can drop these checks. When an upgrade adds one about weeks, the server checks the
+stored rows too, and won't start if one fails. If that's because a week was changed or deleted by hand,
+use the older build to enter a mandate for that week alone, with the same terms, which works it out anew.
 
 **Only tested:**
 - A parent never gets another child's rows. One test tries every route as each of two families. Two
