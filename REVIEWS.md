@@ -65,3 +65,40 @@ child minutes.
 - A mistyped year, as in `from=2062-09-07`, gives an empty report with no warning.
 - The state's program gets a file that's made for spreadsheets. It begins with a byte-order mark, which
   README.md doesn't mention, and the student number `-A12` is written `'-A12`, since it's a formula.
+
+## 2027-01-07, on running it: two servers, restores and strangers
+**Tried,** through the built program on Postgres:
+- Two servers started together on an empty database, and 3,000 racing writes, each sent to both under
+  one idempotency key. Each counted once, and the weeks and groups matched a separate model.
+- Killing a server with 40 codes still to mail. Another sent each once. Also another address's code,
+  one code from 16 callers at once, a token as it expires, and 20 odd addresses.
+- A dump and restore, and a database role with another date style, time zone and isolation level. The
+  lists and the CSV came out the same.
+- Reports of 270,000 weeks: 30 at once, one whose mandates changed meanwhile, and one whose database
+  connection was cut. Each was whole, or got 503.
+- Ten-year mandates for 300 children, ten years of daily sessions, 40 closures at once, and 43 names
+  that resemble formulas or need quoting in the CSV.
+
+Not tried: a pooler, a failover, and a database whose collation isn't C.
+
+**No new bug.** The last review's is still there: the student number `'007` is `''007` in the CSV.
+
+**For the owner to decide.** Each was seen, and breaks no written rule. The first two matter most.
+- A closure can take a past week off the state report, even on a day when the child had therapy there.
+  A week with 48 of 60 minutes, all given on the Tuesday, left it once that Tuesday was closed, with no
+  warning. Unlike a mandate, a closure doesn't say who entered it, or when.
+- A restore signs a parent back in. One who signed out after the backup could read their child's rows
+  with the old token, though the restore was marked as a copy, and the log said that "sessions and
+  codes" had been cleared. A staff token that was revoked after the backup worked again too.
+- Behind a proxy, one stranger can stop every parent from signing in. After 600 junk requests to each of
+  `/parents/code` and `/parents/token`, which took about a second, another client's valid code got 429,
+  and was told to retry in an hour. `STET_BEHIND_PROXY=https` prevents that, but README.md doesn't
+  list it.
+- README.md doesn't say that the mail relay needs TLS. With one that had none, the server started and
+  parents got 202, but no code was sent. Only the log said so.
+- A misspelled school or service can't be renamed or removed. `Mapel` stays in the state report unless
+  each mandate is entered again under a new school. Once `speach` has been added, a report for it is
+  empty, with no warning.
+- An invisible character makes a second student. `1001` was accepted again with a byte-order mark before
+  it, as the first cell of an imported file may have, and again with a zero-width space after it.
+- A report for just the week in progress is empty, with no warning, so it reads as full compliance.
