@@ -397,3 +397,31 @@ test "sessions that were already stored are grouped if they have starts, and rep
         + "2026-09-14,Elm,1003,Cy,speech,60,5,60,30,0,30\r\n"
   })
 }
+
+// The last release that took a missed session of any length had this many.
+const steps_before_limits = 42
+
+// Ann's whole Tuesday is recorded as an absence.
+const rows_before_limits: List<Sql> = [
+  "insert into school values (1, 'Elm')",
+  "insert into student values (1, '1001', 'Ann')",
+  """
+    with plan as (insert into mandate values (1, 1, 'speech', 1, 60, '2026-09-07', '2026-09-07', 1)),
+      weeks as (insert into ledger values (1, 'speech', '2026-09-07', 1, 60, 5, 60, 0, 0, 0, 60, 60))
+    insert into missed_session (student_id, service, date, start, minutes, reason, week, logged_by)
+    values (1, 'speech', '2026-09-08', '08:30', 390, 'student_absent', '2026-09-07', 1)
+    """,
+]
+
+test "a stored absence that's longer than its mandate counts as it did, until it's removed" {
+  with_old_database(steps_before_limits, rows_before_limits, () => {
+    upgrade()
+    expect listed(admin().get("/missed-sessions"), "minutes") == "390"
+    expect figures() == "60/60/0/0"
+    expect miss(admin(), 1, "2026-09-10", "therapist_absent").status() == 201
+    expect figures() == "60/60/0/0"
+
+    expect admin().delete("/missed-sessions/1").status() == 204
+    expect figures() == "60/0/60/30"
+  })
+}

@@ -124,6 +124,54 @@ test "a parent sees their own child's missed sessions, and can't record or remov
   })
 }
 
+// ## No longer than the mandate
+
+test "a whole day's absence is refused, so it can't excuse a session that the district missed" {
+  with_server(() => {
+    (tess, ann) = (hire("tess", "therapist"), ann_in_september())
+    all_day = miss(tess, ann, "2026-09-08", minutes: 390, start: "08:30")
+    expect conflict(all_day) == "over_mandate" and all_day.contains("length of the planned session")
+    expect listed(tess.get("/missed-sessions"), "id") == ""
+
+    expect miss(tess, ann, "2026-09-08", minutes: 30, start: "08:30").status() == 201
+    expect miss(tess, ann, "2026-09-10", "therapist_absent", 30).status() == 201
+    expect figures("/weeks?to=2026-09-07") == "60/30/30/0"
+    expect listed(tess.get("/owed?to=2026-09-07"), "owed") == "30"
+  })
+}
+
+test "the limit is the whole mandate whatever the closures, and only for a session that was missed" {
+  with_server(() => {
+    ann = ann_in_september()
+    _ = close(1, "2026-09-07")
+    whole = miss(admin(), ann, "2026-09-08", minutes: 60)
+    expect whole.status() == 201 and figures_at(whole, "balance") == "48/48/0/0"
+
+    // These overlap that one too, and the last is on the closed day.
+    for reason in ["student_absent", "student_refused", "therapist_absent", "school_event"] {
+      expect conflict(miss(admin(), ann, "2026-09-08", reason, 61)) == "over_mandate"
+    }
+
+    expect conflict(miss(admin(), ann, "2026-09-07", minutes: 61)) == "not_school_day"
+    expect log(admin(), ann, "2026-09-09", 90).status() == 201
+  })
+}
+
+test "a lower mandate limits new missed sessions, and leaves those that are stored" {
+  with_server(() => {
+    ann = ann_in_september()
+    _ = miss(admin(), ann, "2026-09-08", minutes: 60)
+    expect mandate(ann, 1, 30, "speech", "2026-09-07", "2026-09-07").status() == 201
+    expect listed(admin().get("/missed-sessions"), "minutes") == "60"
+    expect figures("/weeks?to=2026-09-07") == "30/30/0/0"
+    expect conflict(miss(admin(), ann, "2026-09-09", minutes: 31)) == "over_mandate"
+
+    expect mandate(ann, 1, 0, "speech", "2026-09-07", "2026-09-07").status() == 201
+    expect conflict(miss(admin(), ann, "2026-09-09", minutes: 1)) == "over_mandate"
+    expect miss(admin(), ann, "2026-09-15", minutes: 60).status() == 201
+  })
+}
+
 // ## Taking up time
 
 test "a missed session can't share a minute with a session, a makeup or another, until it's removed" {
