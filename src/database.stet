@@ -356,5 +356,15 @@ pub Migrations is db.Schema {
       "index_session_by_date",
       "create index concurrently if not exists session_by_date on session (date, logged_by, service)",
     ),
+    // It's only a rule for new rows, since one that's stored still counts under a lower mandate.
+    db_rules.on_insert(
+      "new_missed_fits_its_mandate",
+      "missed_session",
+      """
+        new.minutes <= (
+          select weekly_minutes from ledger
+          where student_id = new.student_id and service = new.service and week = new.week)
+        """,
+    ),
   ]
 }

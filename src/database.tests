@@ -183,6 +183,21 @@ test "the database refuses a missed session that shares a minute, or is outside 
   })
 }
 
+test "the database refuses a new missed session that's longer than its own week's mandate" {
+  with_server(() => {
+    ann = enroll_with_mandate("ann")
+    _ = mandate(ann, 1, 90, first_week: "2027-02-08")
+    _ = mandate(ann, 1, 90, "occupational")
+    _ = log(admin(), ann, "2027-02-02", 60)  // The week is full, so no other rule is broken.
+    expect refusal([
+      "insert into missed_session values (1, 1, 'speech', '2027-02-03', '09:00', 61, 'school_event', '2027-02-01', 1)",
+    ]).contains("new_missed_fits_its_mandate")
+    expect refusal([
+      "insert into missed_session values (1, 1, 'speech', '2027-02-03', '09:00', 60, 'school_event', '2027-02-01', 1)",
+    ]) == ""
+  })
+}
+
 test "the database refuses a week whose reasons disagree with its missed sessions" {
   with_server(() => {
     ann = enroll_with_mandate("ann")

@@ -325,6 +325,7 @@ fn Model.miss_refusal(self, missed: Miss) -> Text? {
   if missed.day > @today { return "future_date" }
   week = @week(missed.care, missed.day / 7) else return "no_mandate"
   if not @is_open(week.school_id - 1, missed.day) { return "not_school_day" }
+  if missed.minutes > week.weekly_minutes { return "over_mandate" }
   if @is_taken(missed.planned()) { "already_logged" } else { none }
 }
 

@@ -172,6 +172,25 @@ test "a lower mandate limits new missed sessions, and leaves those that are stor
   })
 }
 
+test "a missed session that races with a lower mandate is only accepted under the higher one" {
+  with_server(() => {
+    (tess, ann) = (hire("tess", "therapist"), ann_in_september())
+    replies = simulate(only: [], () => tasks.map_index(2, at => match at {
+      0 => miss(tess, ann, "2026-09-08", minutes: 60)
+      else => mandate(ann, 1, 30, "speech", "2026-09-07", "2026-09-07")
+    }))
+
+    expect replies[1].status() == 201
+    if replies[0].status() == 201 {
+      expect replies[0].int_at("balance.required") == 60
+      expect figures("/weeks?to=2026-09-07") == "30/30/0/0"
+    } else {
+      expect conflict(replies[0]) == "over_mandate"
+      expect figures("/weeks?to=2026-09-07") == "30/0/30/30"
+    }
+  })
+}
+
 // ## Taking up time
 
 test "a missed session can't share a minute with a session, a makeup or another, until it's removed" {
