@@ -23,6 +23,7 @@
 11. A student is never named on a session that they didn't share a minute of.
 12. Being in a group never changes a week's figures or the state report, and never gets a session
     refused.
+13. A missed session is never accepted for more minutes than its week's mandate then gives.
 
 ## Other rules
 - A week runs from Monday to Sunday, and its school days are Monday to Friday.
@@ -57,7 +58,7 @@
   gets `already_logged`.
 - A missed session belongs to the week of its date, and is checked, listed and removed as an ordinary
   session is. On a weekend, or a day when that week's school is closed, it gets 409 `not_school_day`,
-  which comes after `future_date` and `no_mandate`.
+  which comes after `future_date` and `no_mandate`. `over_mandate` comes next.
 - If a later closure or transfer closes a missed session's day, it counts for nothing while that
   lasts. It stays listed, and still takes up its time, since the closure may be taken back.
 - `excused`, `owed` and `unexplained` follow the week as it now stands, so a makeup pays off `owed`

@@ -93,6 +93,11 @@ Filters and paging don't shorten the list, and each child in a group gets all of
   the same time look like a group.
 - A parent's lists name only their own children, so for them an empty one doesn't mean one-to-one.
 
+A missed session's `minutes` are the length of the planned session, however long the child was out. If
+they're more than its week's `weekly_minutes`, it gets 409 `over_mandate`, whatever the reason.
+Closures don't lower that limit, and a session that was given has none. An entry that's already stored
+still counts if it's longer, as after a lower mandate, so remove one that's wrong and enter it again.
+
 A missed session's `reason` is either the child's, `student_absent` or `student_refused`, or the
 district's, `therapist_absent` or `school_event`. It never changes a week's shortfall, but divides it:
 
@@ -156,7 +161,9 @@ functions are only for staff or for signing in.
 - One session that's entered under two different times counts twice. So does one from before starts
   were recorded, if it's entered again, unless it's an identical makeup.
 - If a therapist records their own absence as the child's, or gives a child's absence too many minutes,
-  those are excused and leave `/owed`, though the week stays on the state report.
+  those are excused and leave `/owed`, though the week stays on the state report. Only an entry that's
+  longer than the week's mandate is refused, and a smaller overstatement can't be told. So in a week of
+  two half hours, one absence that's entered as 60 minutes still excuses both.
 
 **Checked by the database at each commit,** whichever program wrote:
 - Each week of each mandate is stored, with the minutes and school of the latest mandate that covers
@@ -167,6 +174,7 @@ functions are only for staff or for signing in.
 - No week excuses more than its shortfall, or than the child missed in it. If it has no closure, its
   excused, owed and unexplained minutes are exactly what the formulas give.
 - Each session, given or missed, belongs to exactly one stored week, and a missed one is on a weekday.
+- A missed session that's being added is no longer than its week's mandate.
 - Among sessions with a start, given or missed, each ends by midnight, and no two of one child and
   service share a minute.
 
@@ -185,6 +193,7 @@ use the older build to enter a mandate for that week alone, with the same terms,
 - The same model checks `grouped_with` for staff and parents, and that being in a group changes no
   week's figures or report, and gets no session refused.
 - Recording a missed session leaves the state report as it was, and one on a closed day is refused.
+  One that's over its mandate gets `over_mandate`, and one that's just as long is accepted.
 - A report with a mistyped filter is refused, for generated ids, services, names and dates.
 - A student's number or a school's name with white space at either end is refused.
 - An address that a coordinator can list can also be sent a code, and sign in.

@@ -43,6 +43,14 @@ fn record_missed(staff: Therapist, edit tx: Tx, new: NewMissed) -> Created<Recor
     fail error.conflict("school wasn't open on that day", code: "not_school_day")
   }
 
+  // The mandate is the limit, and not what's required, since a closure doesn't shorten a session.
+  if new.minutes > line.terms.weekly_minutes {
+    fail error.conflict(
+      "that's more than the week's mandate, so give the length of the planned session",
+      code: "over_mandate",
+    )
+  }
+
   sessions.check_time_is_free(edit tx, key, planned)
 
   id = row.required(tx.execute_one<Id<MissedSessions>>("""
