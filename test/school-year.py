@@ -1,5 +1,9 @@
 #!/usr/bin/env python3
-"""Runs a school year through the built program, on a real Postgres, with callers in parallel."""
+"""Runs a school year through the built program, on a real Postgres, with callers in parallel.
+
+Then it restores a backup of that year.
+"""
+import contextlib
 import csv
 import datetime
 import io
@@ -130,13 +134,48 @@ def report(query):
     return list(csv.DictReader(io.StringIO(text)))
 
 
-def mailed_code():
+def mailed_codes():
     with open("server.log") as log:
-        return re.findall(r"Your code is ([\w-]+)", log.read())[-1]
+        return re.findall(r"Your code is ([\w-]+)", log.read())
 
 
-def run():
-    eventually(lambda: call("GET", "/healthz"))
+def parent_token(email):
+    earlier = len(mailed_codes())
+    call("POST", "/parents/code", {"email": email}, token=None)
+    code = eventually(lambda: mailed_codes()[earlier])
+    return call("POST", "/parents/token", {"email": email, "code": code}, token=None)["token"]
+
+
+def staff_token(account):
+    return call("POST", f"/accounts/{account}/token")["token"]
+
+
+def status_for(token):
+    try:
+        call("GET", "/students", token=token)
+        return 200
+    except urllib.error.HTTPError as refusal:
+        return refusal.code
+
+
+def on_database(tool, *arguments):
+    subprocess.run([tool, "-d", os.environ["DATABASE_URL"], *arguments], check=True)
+
+
+@contextlib.contextmanager
+def serving():
+    settings = {"ADMIN_TOKEN": ADMIN, "SMTP": "log", "MAIL_FROM": "ledger@example.org"}
+    with open("server.log", "a") as log:
+        server = subprocess.Popen([os.environ["PROGRAM"]], env=os.environ | settings, stdout=log, stderr=log)
+    try:
+        eventually(lambda: call("GET", "/healthz"))
+        yield
+    finally:
+        server.terminate()
+        server.wait()
+
+
+def run_the_year():
     school = call("POST", "/schools", {"name": "Elm"})["id"]
     students = timed("mandates", lambda: in_parallel(lambda n: enroll(school, n), range(STUDENTS)))
     timed("sessions", lambda: in_parallel(give_therapy, students))
@@ -181,21 +220,40 @@ def run():
     assert groups(f"service=occupational&student_id={students[1]}") == [(students[1], [students[0]])]
     assert groups(f"service=occupational&student_id={students[0]}&limit=200") == [(students[0], [students[1]])] * 200
 
-    address = {"email": "pat@example.com"}
-    call("POST", f"/students/{students[-1]}/parents", address)
-    call("POST", "/parents/code", address, token=None)
-    confirmation = address | {"code": eventually(mailed_code)}
-    token = call("POST", "/parents/token", confirmation, token=None)["token"]
+    call("POST", f"/students/{students[-1]}/parents", {"email": "pat@example.com"})
+    token = parent_token("pat@example.com")
     weeks = timed("a parent's weeks", lambda: call("GET", "/weeks", token=token))["items"]
     assert [week["student_id"] for week in weeks] == [students[-1]] * WEEKS
     assert groups("service=speech", token) == [(students[-1], [])] * 2
 
 
-settings = {"ADMIN_TOKEN": ADMIN, "SMTP": "log", "MAIL_FROM": "ledger@example.org"}
-with open("server.log", "w") as log:
-    server = subprocess.Popen([os.environ["PROGRAM"]], env=os.environ | settings, stdout=log, stderr=log)
-try:
-    run()
-finally:
-    server.terminate()
-    server.wait()
+def restore_the_year():
+    with serving():
+        therapist, coordinator = (
+            call("POST", "/accounts", {"name": role, "role": role})["id"] for role in ["therapist", "coordinator"])
+        tokens = [parent_token("pat@example.com"), staff_token(therapist), staff_token(coordinator)]
+        assert [status_for(token) for token in tokens] == [200, 200, 200]
+
+        # This leaves missed sessions that are longer than their mandate, which have to be restored too.
+        set_mandate(1, 1, "speech", 10, WEEKS)
+        rows = report("reasons=true")
+        timed("backup", lambda: on_database("pg_dump", "-Fc", "-f", "ledger.dump"))
+        call("DELETE", "/parents/token", token=tokens[0])
+        call("DELETE", f"/accounts/{therapist}/token")
+
+    timed("restore", lambda: on_database("pg_restore", "--clean", "--single-transaction", "ledger.dump"))
+    on_database("psql", "-c", "update st_origin set is_copy = true")
+    with serving():
+        statuses = [status_for(token) for token in tokens]
+        assert statuses == [401, 401, 401], statuses
+        assert report("reasons=true") == rows
+        renewed = [parent_token("pat@example.com"), staff_token(therapist)]
+        assert [status_for(token) for token in renewed] == [200, 200]
+
+    with serving():
+        assert [status_for(token) for token in renewed + tokens] == [200, 200, 401, 401, 401]
+
+
+with serving():
+    run_the_year()
+restore_the_year()
