@@ -24,6 +24,7 @@
 12. Being in a group never changes a week's figures or the state report, and never gets a session
     refused.
 13. A missed session is never accepted for more minutes than its week's mandate then gives.
+14. No parent's or staff token from before a marked restore works after it.
 
 ## Other rules
 - A week runs from Monday to Sunday, and its school days are Monday to Friday.
@@ -79,7 +80,7 @@
   listed. Its case doesn't matter.
 - A caller who is neither staff nor a parent sees no child.
 - A parent's token lasts 30 days, and signing out ends all of theirs. A staff token lasts until it's
-  replaced or revoked.
+  replaced or revoked. A marked restore ends both kinds, but an ordinary restart or upgrade doesn't.
 - Taking an address off a child ends its access at once, but not its tokens. They work again if it's
   listed again within their 30 days.
 - Ids count upward across the district, so a parent can tell roughly how many students and sessions

@@ -47,6 +47,25 @@ speech. The parent's code is in the log. With it in `CODE`:
     token=$(curl -s 127.0.0.1:8080/parents/token --json '{"email":"pat@example.com","code":"'$CODE'"}' | jq -r .token)
     curl -s 127.0.0.1:8080/weeks -H "Authorization: Bearer $token"
 
+## Backing up and restoring
+Back up with `pg_dump -Fc -f ledger.dump ledger`. To restore, stop every server, and load the backup
+into a new database that belongs to the server's role. Mark it as a copy before any server starts on it:
+
+    createdb -O ROLE restored
+    pg_restore -d restored ledger.dump
+    psql -d restored -c "update public.st_origin set is_copy = true"
+
+Mark any other kind of restore too, such as from a snapshot, or the tokens that were ended since the
+backup work again. Then point `DATABASE_URL` at it, and start this build or a later one, even if the
+backup is older. An earlier build would use up the mark and end no tokens.
+
+That first start ends every parent's and staff token, and every mailed code. The admin's token still
+works. All else is as it was at the backup, so:
+- An address that was taken off a child since the backup has to be taken off again. Do that before
+  parents can reach the server, since its owner could otherwise confirm a new code and see the child.
+- The admin issues a new token to each of the staff who should still have one.
+- Each parent confirms a new code.
+
 ## Routes
 The admin may do all that a coordinator may, and a coordinator all that a therapist may. A week is
 named by its Monday.
@@ -200,6 +219,8 @@ use the older build to enter a mandate for that week alone, with the same terms,
 - A valid session is accepted. One in the future is refused, and so is a makeup for a full week.
 - Of overlapping entries that arrive at once, one is accepted, and the rest get `already_logged`.
 - An upgrade keeps each week's figures, and a makeup from before starts can't be entered again.
+- A marked restore ends every parent's and staff token, even in a backup from an earlier release. A
+  restart or an upgrade ends none.
 - A report that's sent is complete, and a retried makeup counts once, under crashes and lost replies.
 - Roles, the district's time zone, the CSV's format and simultaneous writes.
 

@@ -366,5 +366,9 @@ pub Migrations is db.Schema {
           where student_id = new.student_id and service = new.service and week = new.week)
         """,
     ),
+    // A backup still has the tokens that were ended after it. These run at the first start on a
+    // marked copy, and unlike a step, they're edited when their tables change.
+    db.clear_in_copies("delete from parent_token"),
+    db.clear_in_copies("update account set token_hash = null"),
   ]
 }
