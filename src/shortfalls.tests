@@ -142,6 +142,43 @@ test "a report is refused if a filter names something that doesn't exist, or its
   })
 }
 
+// The scene begins on Monday 2027-03-01, and this moves it on to Wednesday.
+test "a report is refused if its first week hasn't ended, but its last may be any" {
+  with_server(() => {
+    _ = ann_in_september()
+    move_clock(48h)
+    for path in report_paths + ["/owed"] {
+      for from in ["2062-09-07", "2027-03-03", "2027-03-01", "2027-03-01&to=2027-03-07"] {
+        expect bad_field(admin().get("{path}?from={from}")) == "from"
+      }
+
+      expect admin().get("{path}?from=2027-02-28").status() == 200
+      expect admin().get("{path}?from=2026-09-07&to=2062-09-07").body.contains("2026-09-07")
+    }
+
+    for path in ["/weeks", "/sessions", "/missed-sessions"] {
+      reply = admin().get("{path}?from=2062-09-07")
+      expect reply.status() == 200 and listed(reply, "week") == ""
+    }
+  })
+}
+
+// In Hawaii, the week before the scene's has an hour to go.
+test "a report can begin with a week once that has ended in the district's time zone" {
+  with_server_in("HST10", () => {
+    move_clock(55m)
+    for path in report_paths + ["/owed"] {
+      expect bad_field(admin().get("{path}?from=2027-02-22")) == "from"
+      expect admin().get("{path}?from=2027-02-21").status() == 200
+    }
+
+    move_clock(5m)
+    for path in report_paths + ["/owed"] {
+      expect admin().get("{path}?from=2027-02-28").status() == 200
+    }
+  })
+}
+
 test "a report's filter may be empty or match nothing, and other routes' may name anything" {
   with_server(() => {
     pat = confirmed_parent(ann_in_september(), "pat")
