@@ -295,7 +295,7 @@ fn Model.act(edit self, action: Action) {
       @today = day
     }
     :search(choice) => @compare(choice)
-    :mistype(choice, typo) => expect_refused_report(choice, typo)
+    :mistype(choice, typo) => @expect_refused_report(choice, typo)
     :crash => {
       kill()
       start([])
@@ -358,10 +358,15 @@ fn Choice.query(self) -> Text {
   terms.join("&")
 }
 
-fn Choice.is_reversed(self) -> Bool { (@from else 0) / 7 > (@to else 34) / 7 }
+fn Choice.spans(self, week: Int) -> Bool { (@from else 0) / 7 <= week <= (@to else 34) / 7 }
+
+// An empty report says that nobody was short, so it has to be about some week that's over.
+fn Model.can_report(self, choice: Choice) -> Bool {
+  List.filled_by(@today / 7, week => week).any(week => choice.spans(week))
+}
 
 // The typo takes the place of the choice's own filter of that name.
-fn expect_refused_report(choice: Choice, typo: Typo) {
+fn Model.expect_refused_report(self, choice: Choice, typo: Typo) {
   (rest, name, value): (Choice, Text, Text) = match typo {
     :student(id) => (Choice { ..choice, student: none }, "student_id", "{id}")
     :school(id) => (Choice { ..choice, school: none }, "school_id", "{id}")
@@ -373,7 +378,7 @@ fn expect_refused_report(choice: Choice, typo: Typo) {
   is_csv_option = name == "reasons" and value is "" | "true" | "false"
   for path in ["/shortfalls", "/shortfalls.csv", "/owed"] {
     reply = admin().get("{path}?{query}")
-    if is_csv_option and path == "/shortfalls.csv" and not choice.is_reversed() {
+    if is_csv_option and path == "/shortfalls.csv" and @can_report(choice) {
       expect reply.status() == 200
       continue
     }
@@ -382,7 +387,7 @@ fn expect_refused_report(choice: Choice, typo: Typo) {
 
     // A value with no name before it has no field to name.
     field = json.parse(reply.body).at("field").opt_text() else ""
-    expect field == name or (field == "from" and choice.is_reversed())
+    expect field == name or (field == "from" and not @can_report(choice))
   }
 }
 
@@ -392,7 +397,7 @@ fn Model.chosen_week(self, choice: Choice, care: Care, week: Int) -> SeenWeek? {
   is_chosen = (choice.student is none or choice.student == some(care.student))
     and (choice.service is none or choice.service == some(care.service))
     and (choice.school is none or choice.school == Which.of(seen.school_id - 1))
-    and (choice.from else 0) / 7 <= week <= (choice.to else 34) / 7
+    and choice.spans(week)
   if is_chosen { seen } else { none }
 }
 
@@ -517,7 +522,7 @@ fn Model.compare(self, choice: Choice) {
     == sessions.sum(session => session.minutes)
 
   (page, file) = (admin().get("/shortfalls?{query}"), admin().get("/shortfalls.csv?{query}"))
-  if choice.is_reversed() {
+  if not @can_report(choice) {
     expect bad_field(page) == "from" and bad_field(file) == "from"
     expect bad_field(admin().get("/owed?{query}")) == "from"
   } else {
@@ -720,6 +725,7 @@ test "the ledger agrees with the model as plans end, weeks end and credits shrin
     :visit(Visit { care: bo_occupational, day: 21, minutes: 20 }),
     :visit(Visit { care: bo_occupational, day: 22, minutes: 20 }),
     :skip_to(27),
+    :search(Choice { from: 21 }),
     :visit(Visit { care: bo_occupational, day: 27, minutes: 15 }),
     :visit(Visit { care: bo_occupational, day: 27, minutes: 5, makeup_for: 3 }),
     :skip_to(28),
