@@ -16,6 +16,7 @@
    service, even when entries arrive at the same moment.
 7. Every week that's already stored keeps its figures through an upgrade.
 8. A report is never empty, or wider than asked, because a filter named something that doesn't exist.
+   Nor is it empty because its `from` is in a week that hasn't ended.
 9. A week's excused and owed minutes add up to its shortfall, and no more is ever excused than the
    child missed on that week's open school days.
 10. Recording or removing a missed session never changes a week's required, delivered, credited or

@@ -99,9 +99,10 @@ Weeks, sessions, missed sessions, shortfalls and what's owed are filtered by `st
 the database isn't.
 
 The two reports and `/owed` refuse a mistyped filter with 400, and name it in `field`. That's a
-student, school or service that the district doesn't have, a `from` whose week is after that of `to`,
-or a name that the route doesn't take. `/shortfalls.csv` takes no `limit` or `after`. The other lists
-skip an unknown name, and are empty for an unknown value.
+student, school or service that the district doesn't have, a `from` whose week is after that of `to`
+or hasn't ended in the district's time zone, or a name that the route doesn't take. `to` may be in the
+future. `/shortfalls.csv` takes no `limit` or `after`. The other lists skip an unknown name, and are
+empty for an unknown value.
 
 Each item of `GET /sessions` has `grouped_with`, which lists the other students who were in that
 session, each with `student_id` and `student_name`, once, and in order of id. They're those who have a
@@ -213,7 +214,8 @@ use the older build to enter a mandate for that week alone, with the same terms,
   week's figures or report, and gets no session refused.
 - Recording a missed session leaves the state report as it was, and one on a closed day is refused.
   One that's over its mandate gets `over_mandate`, and one that's just as long is accepted.
-- A report with a mistyped filter is refused, for generated ids, services, names and dates.
+- A report with a mistyped filter is refused, for generated ids, services, names and dates. So is one
+  whose first week hasn't ended.
 - A student's number or a school's name with white space at either end is refused.
 - An address that a coordinator can list can also be sent a code, and sign in.
 - A valid session is accepted. One in the future is refused, and so is a makeup for a full week.

@@ -8,7 +8,7 @@ import server/http
 import server/sheets
 import server/verbs { HasRole, Verbs }
 import ./access { Coordinator, WeekRow }
-import ./calendar { week_of }
+import ./calendar { Week, week_of }
 import ./inputs { Paging }
 import ./local_time
 import ./progress { Search }
@@ -26,17 +26,22 @@ pub fn ended_weeks_with<rank>(
   staff: HasRole<Text, rank>,
   search: Search,
 ) -> db_query.Query {
-  check_search(staff, search)
-  has_ended = filters.compare("week", :less, :date(local_time.this_week()))
+  this_week = local_time.this_week()
+  check_search(staff, search, this_week)
+  has_ended = filters.compare("week", :less, :date(this_week))
   has_some = filters.compare(figure, :greater, :int(0))
   access.district_weeks(staff, search.and_also(:all_of([has_ended, has_some])))
 }
 
 // An empty report reads as full compliance, so a filter that couldn't match anything is refused.
 // What these find is never deleted, so they needn't share a snapshot with the report.
-fn check_search<rank>(staff: HasRole<Text, rank>, search: Search) {
+fn check_search<rank>(staff: HasRole<Text, rank>, search: Search, this_week: Week) {
   if search.from is some(first) and search.to is some(last) {
     inputs.check("from", week_of(first) <= week_of(last), "is in a later week than `to`")
+  }
+
+  if search.from is some(first) {
+    inputs.check("from", week_of(first) < this_week, "is in a week that hasn't ended")
   }
 
   (students, schools, services) = access.filtered_by(staff)
