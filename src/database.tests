@@ -5,9 +5,9 @@ import server/scenarios { TestClient, anonymous, becomes_true, checkpoint, kill,
 import server/test_db
 import ./access { Role }
 import ./district {
-  confirmed_parent, hire, mailed_code, send_code, with_token, admin, close, enroll,
-  enroll_with_mandate, fake_keys, figures, grouped, listed, log, mandate, miss, open_school, weekly,
-  with_old_database, with_server,
+  admin, bad_field, close, confirmed_parent, enroll, enroll_with_mandate, fake_keys, figures,
+  grouped, hire, listed, log, mailed_code, mandate, miss, open_school, send_code, weekly,
+  with_old_database, with_server, with_token,
 }
 
 with scenarios, Keys, KeyChecks = fake_keys()
@@ -440,6 +440,22 @@ test "a stored absence that's longer than its mandate counts as it did, until it
 
     expect admin().delete("/missed-sessions/1").status() == 204
     expect figures() == "60/0/60/30"
+  })
+}
+
+test "a stored number that would now be refused is reported as it was, until it's corrected" {
+  pasted: Sql = "update student set number = '''007'"
+  with_old_database(steps_before_limits, rows_before_limits + [pasted], () => {
+    upgrade()
+    expect admin().get("/shortfalls.csv").body
+      == "\u{feff}week,school,student_number,student_name,service,weekly_minutes,open_days,"
+        + "required,delivered,credited,shortfall\r\n"
+        + `"2026-09-07","Elm","''007","Ann","speech","60","5","60","0","0","60"`
+        + "\r\n"
+
+    expect bad_field(admin().put("/students/1", `{"number":"'007","name":"Ann Lee"}`)) == "number"
+    expect admin().put("/students/1", `{"number":"007","name":"Ann"}`).status() == 200
+    expect admin().get("/shortfalls.csv").body.contains("\n2026-09-07,Elm,007,Ann,")
   })
 }
 

@@ -1,6 +1,10 @@
+import csv
+import json
 import keys { KeyChecks }
 import server/scenarios
-import ./district { admin, ann_in_september, bad_field, enroll, listed, fake_keys, with_server }
+import ./district {
+  admin, ann_in_september, bad_field, enroll, fake_keys, listed, mandate, open_school, with_server,
+}
 
 with scenarios, Keys, KeyChecks = fake_keys()
 
@@ -30,5 +34,54 @@ test "a stray space can't enroll a child twice" {
     // A child's name isn't what they're known by, so it's taken as it's written.
     expect admin().post("/students", `{"number":"001001","name":" Bo "}`).status() == 201
     expect listed(admin().get("/students"), "number") == "1001 001001"
+  })
+}
+
+// ## Student numbers
+
+fn details(number: Str, name: Str = "Ann") -> Text {
+  json.object().put("number", number).put("name", name).finish()
+}
+
+// Gives the student a short week at the first school, and returns their number and name as the
+// state's program reads them.
+fn as_reported(student_id: Int) -> List<Text> {
+  expect mandate(student_id, 1, 60, "speech", "2026-09-07", "2026-09-07").status() == 201
+  copy csv.rows(admin().get("/shortfalls.csv?student_id={student_id}").body, ',')[1][2..4]
+}
+
+test "a number that the report would change, or that hides a character, is refused" {
+  with_server(() => {
+    ann = admin().post("/students", details("2001")).int_at("id")
+    for number in [
+      "'007",
+      "-A12",
+      "=1+1",
+      "12,34",
+      "\u{feff}2001",
+      "2001\u{200b}",
+      "20\u{a0}01",
+      "20\t01",
+    ] {
+      expect bad_field(admin().post("/students", details(number))) == "number"
+      expect bad_field(admin().put("/students/{ann}", details(number))) == "number"
+    }
+
+    expect listed(admin().get("/students"), "number") == "2001"
+  })
+}
+
+test "a number has 1 to 200 characters and is reported as entered, but a name's formula is marked" {
+  with_server(() => {
+    _ = open_school("Elm")
+    numbers: List<Text> = ["007", "A-12", "2026/14.b_2", "12 345", "1E5", "9".repeat(200)]
+    for number in numbers {
+      id = admin().post("/students", details(number, "=1+1")).int_at("id")
+      expect as_reported(id) == [number, "'=1+1"]
+    }
+
+    for number in ["", "9".repeat(201)] {
+      expect bad_field(admin().post("/students", details(number))) == "number"
+    }
   })
 }
