@@ -85,3 +85,61 @@ test "a number has 1 to 200 characters and is reported as entered, but a name's 
     }
   })
 }
+
+// Text that's drawn freely is nearly always refused, so these are mostly of likely characters.
+const likely: Str = "'-./_ =+@,AEez"
+
+type LikelyAt = Int where 0 <= it < likely.size
+type Digit = Int where 0 <= it <= 9
+type Piece = digit(Digit) | likely(LikelyAt) | odd(Char)
+type Pieces = List<Piece> where 1 <= it.size <= 5
+type Numbers = List<Pieces> where 50 <= it.size <= 80
+
+fn Piece.text(self) -> Text {
+  match self {
+    :likely(at) => "{Char(likely[at])}"
+    :digit(digit) => "{digit}"
+    :odd(odd) => "{odd}"
+  }
+}
+
+// The row's other cells are formulas, in case a neighbor changes how a number is written.
+test "any number that's accepted can be seen in full, and reaches the state as it was entered" (
+  numbers: Numbers,
+) {
+  set_time_limit(5m)
+  with_server(() => {
+    _ = open_school("=Elm,")
+    for pieces in numbers {
+      number = pieces.map(piece => piece.text()).join("")
+      reply = admin().post("/students", details(number, "-Ann"))
+      if reply.status() == 201 {
+        expect as_reported(reply.int_at("id"))[0] == number
+        expect number.trim() == number and number.bytes.all(byte => byte is ' '..='~')
+      } else if reply.status() != 409 {
+        expect bad_field(reply) == "number"
+      }
+    }
+  })
+}
+
+const letters_and_digits: Str = "ABCDEFGHIJKLMNOPQRSTUVWXYZabcdefghijklmnopqrstuvwxyz0123456789"
+
+test "each character is accepted just where a number may have it, and is then reported as it is" {
+  set_time_limit(120s)
+  with_server(() => {
+    _ = open_school("Elm")
+    ann = admin().post("/students", details("1001")).int_at("id")
+    ascii = List.filled_by(128, byte => Char(u8(byte)))
+    for char in ascii + "é٣１А\u{ad}\u{200d}\u{2010}\u{2060}\u{feff}".char_list() {
+      for (number, others) in [("{char}1", ""), ("1{char}1", "-./_ "), ("1{char}", "-./_")] {
+        reply = admin().put("/students/{ann}", details(number))
+        if "{letters_and_digits}{others}".contains("{char}") {
+          expect reply.status() == 200 and as_reported(ann)[0] == number
+        } else {
+          expect bad_field(reply) == "number"
+        }
+      }
+    }
+  })
+}
