@@ -26,6 +26,8 @@
     refused.
 13. A missed session is never accepted for more minutes than its week's mandate then gives.
 14. No parent's or staff token from before a marked restore works after it.
+15. A student number that's accepted is in the state report exactly as entered. That doesn't cover
+    those that were stored before README.md's rule for numbers.
 
 ## Other rules
 - A week runs from Monday to Sunday, and its school days are Monday to Friday.
@@ -36,9 +38,8 @@
   weeks, for at most ten years.
 - A later mandate replaces an earlier one for the weeks that they share, even past ones, and both
   stay on record. One of 0 minutes ends a service.
-- A student's number or a school's name can't begin or end with white space, as Unicode defines it,
-  and is otherwise compared exactly. Those already stored stay as they are. A student's can be
-  corrected, and a correction that keeps the white space is refused.
+- A school's name can't begin or end with white space, as Unicode defines it, though one that's already
+  stored stays as it is. Schools' names and students' numbers are compared exactly, so case matters.
 - A closure is a whole weekday at one school.
 - A session has 1 to 1,440 minutes and can't be in the future. It's refused if no mandate covers the
   week that it would count toward.

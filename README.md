@@ -131,8 +131,14 @@ They're in `/weeks`, `/shortfalls` and each reply's `balance`. `/shortfalls.csv`
 last columns, if it's given `reasons=true`. `false` or an empty value adds nothing, and any other gets
 400.
 
-The state's program reads the CSV, so student numbers are written bare. To open it in a spreadsheet,
-import the `student_number` column as text, or it loses leading zeros and long numbers are rounded.
+A new or corrected student `number` begins with an ASCII letter or digit, and has only those, `-`, `.`,
+`/`, `_`, and plain spaces that aren't last, up to 200 in all. Any other gets 400 with `field` `number`.
+The state's program reads the CSV, so such a number is written just as it was entered. To open the file
+in a spreadsheet, import the `student_number` column as text, or it loses leading zeros and long numbers
+are rounded.
+
+A number that was stored before this rule stays until it's corrected, and the CSV may mark it, as it
+writes `'007` as `''007`. A correction that keeps such a number is refused, even if it's for the name.
 
 ## What's proved, checked and tested
 The proofs cover each calculation, given its inputs. Loading those from the database, and saving,
@@ -216,7 +222,8 @@ use the older build to enter a mandate for that week alone, with the same terms,
   One that's over its mandate gets `over_mandate`, and one that's just as long is accepted.
 - A report with a mistyped filter is refused, for generated ids, services, names and dates. So is one
   whose first week hasn't ended.
-- A student's number or a school's name with white space at either end is refused.
+- A student number is accepted just if it fits its rule, and is then in the CSV as it was entered. A
+  school's name with white space at either end is refused.
 - An address that a coordinator can list can also be sent a code, and sign in.
 - A valid session is accepted. One in the future is refused, and so is a makeup for a full week.
 - Of overlapping entries that arrive at once, one is accepted, and the rest get `already_logged`.

@@ -14,6 +14,18 @@ pub type Name = Text
 // A name that tells one record from another, where a stray space would make a second record.
 pub type Identifier = Name where unicode.trim(it) == it, "can't begin or end with white space"
 
+// It has nothing that can't be seen, and nothing that the CSV would mark as a formula. Stored
+// numbers may be from before this rule, so they're read as Text.
+pub type StudentNumber = Name
+  where is_student_number(it),
+    "must begin with an ASCII letter or digit, and have only those, - . / _ and inner spaces"
+
+fn is_student_number(text: Str) -> Bool {
+  text.get(0) is some('0'..='9' | 'A'..='Z' | 'a'..='z')
+    and text.bytes.all(byte => byte.is_digit() or byte.is_letter() or "-./_ ".has(byte))
+    and not text.ends_with(" ")
+}
+
 // It has one spelling, so that "Speech" and "speech" can't split a child's minutes between them.
 pub type Service = Text
   where 1 <= it.size <= 60 and it.bytes.all(byte => byte is 'a'..='z' | '0'..='9' | '-'),

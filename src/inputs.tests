@@ -21,17 +21,23 @@ fn use_as_identifier(text: Str, student_id: Int) -> List<(Reply, Text)> {
   ]
 }
 
-test "white space of any kind is refused at either end of a number or a school, and kept inside" {
+test "white space is refused at either end, and inside a number unless it's a plain space" {
   with_server(() => {
     ann = enroll("ann")
     for space in white_space.chars {
-      for text in ["{space}é1", "1é{space}"] {
+      for text in ["{space}é1", "1é{space}", "{space}e1", "1e{space}"] {
         for (reply, field) in use_as_identifier(text, ann) { expect bad_field(reply) == field }
       }
 
-      for (reply, field) in use_as_identifier("é{space}à", ann) {
-        expect reply.text_at(field) == "é{space}à"
+      for (reply, field) in use_as_identifier("e{space}a", ann) {
+        if field == "number" and space != ' ' {
+          expect bad_field(reply) == field
+        } else {
+          expect reply.text_at(field) == "e{space}a"
+        }
       }
+
+      expect post_school("é{space}à").text_at("name") == "é{space}à"
     }
   })
 }

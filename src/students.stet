@@ -7,7 +7,7 @@ import server/http { Created }
 import server/row_ids { Id }
 import server/verbs { Verbs }
 import ./access { Coordinator, Students, Viewer }
-import ./inputs { Identifier, Name, Paging }
+import ./inputs { Name, Paging, StudentNumber }
 
 pub fn add_routes(edit router: http.Router<Text>) {
   router.read("GET /students", list_students)
@@ -16,7 +16,7 @@ pub fn add_routes(edit router: http.Router<Text>) {
 }
 
 // `number` is what the district and the state know the child by.
-data Details is Json { number: Identifier, name: Name }
+data Details is Json { number: StudentNumber, name: Name }
 data Student is Json, Row { id: Id<Students>, number: Text, name: Text }
 
 fn list_students(viewer: Viewer, paging: Paging) -> Page<Student> {
