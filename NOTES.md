@@ -87,5 +87,8 @@
   listed again within their 30 days.
 - Ids count upward across the district, so a parent can tell roughly how many students and sessions
   there are, though not whose.
-- In the CSV, a cell that a spreadsheet would run as a formula gets a `'` before it. Nothing else
-  is marked, so student numbers are bare.
+- In the CSV, a cell that a spreadsheet would run as a formula gets a `'` before it. So does a formula
+  that follows a comma, semicolon, tab or line break inside a cell, so `Lee,=1` is written `Lee,'=1`.
+- A cell that already begins with `'` gets a second one if the first could be taken for such a mark,
+  as when a formula follows, or most text with a digit. So the school `'Iolani K-8` is written
+  `''Iolani K-8`, though `'Iolani` and `'12345` are left alone.

@@ -77,6 +77,22 @@ test "a name can't break the report's columns or run as a formula, and a number 
   })
 }
 
+test "a formula inside a name is marked, and so is an apostrophe that could be taken for a mark" {
+  with_server(() => {
+    ann = enroll("ann")
+    for (name, cell) in [
+      ("Lee,=1", "Lee,'=1"),
+      ("'=1", "''=1"),
+      ("'Iolani K-8", "''Iolani K-8"),
+      ("'Iolani", "'Iolani"),
+      ("'12345", "'12345"),
+    ] {
+      _ = mandate(ann, open_school(name), 60)
+      expect cells_of(admin().get("/shortfalls.csv"))[1][1] == cell
+    }
+  })
+}
+
 // The scene begins on Monday at 09:00 UTC, which is an hour before Sunday ends in Hawaii.
 test "a week is reported, and can be made up, once it has ended in the district's time zone" {
   with_server_in("HST10", () => {
