@@ -1,9 +1,7 @@
 # Notes
 
 ## Open questions
-- Should a parent be told that their child's session was a group? The ticket gives `grouped_with` to
-  each item of `GET /sessions`, which parents read too, but rule 5 keeps other children from them. So
-  a parent's list names only their own children, and an empty one doesn't mean one-to-one.
+None.
 
 ## Rules that must always hold
 1. A week requires the weekly mandate times its open school days, divided by five and rounded up.
@@ -72,6 +70,7 @@
 - Two students' sessions were shared if they have the same service, date and account, and a minute in
   common, whichever schools and weeks they count toward. One that's missed, or has no start, is shared
   with nobody.
+- A parent's `grouped_with` names only their own children, with no sign of anyone else.
 - All staff work for the whole district, with no caseloads or schools of their own.
 - A therapist removes only their own sessions, given or missed, and a coordinator anyone's. A removed
   one isn't kept, even if its week was reported.
