@@ -208,6 +208,13 @@ def run_the_year():
     [item] = owed(f"service=occupational&from={day(6)}&to={day(7)}")
     assert item["owed"] == 2 * 10_080 - 120, item
 
+    # These are the longest missed session and the longest student number that are allowed.
+    all_day = {"student_id": students[0], "date": day(8), "start": "00:00", "minutes": 1440, "reason": "student_absent"}
+    assert [outcome(all_day | {"service": service}) for service in ["speech", "occupational"]] == ["over_mandate", "logged"]
+    number = "0-./_ Az" * 25
+    call("PUT", f"/students/{students[0]}", {"number": number, "name": "Ann"})
+    assert {row["student_number"] for row in report(f"student_id={students[0]}&to=9999-12-31")} == {number}
+
     # One account logged every child's speech at the same time, so they all look like one group.
     listed = timed("a group of everyone", lambda: groups("service=speech&limit=100"))
     assert len(listed) == min(100, 2 * STUDENTS)
