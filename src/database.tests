@@ -5,8 +5,8 @@ import server/scenarios { TestClient, anonymous, becomes_true, checkpoint, kill,
 import server/test_db
 import ./access { Role }
 import ./district {
-  admin, bad_field, close, confirmed_parent, enroll, enroll_with_mandate, fake_keys, figures,
-  grouped, hire, listed, log, mailed_code, mandate, miss, open_school, send_code, weekly,
+  admin, bad_field, close, confirmed_parent, conflict, enroll, enroll_with_mandate, fake_keys,
+  figures, grouped, hire, listed, log, mailed_code, mandate, miss, open_school, send_code, weekly,
   with_old_database, with_server, with_token,
 }
 
@@ -306,7 +306,7 @@ test "sessions from before starts still count and overlap nothing, but a makeup 
     expect weekly(1, "shortfall") == "45 0 60"
 
     repeat = log(admin(), 1, "2026-09-22", 15, makeup_for: "2026-09-07")
-    expect repeat.status() == 409 and repeat.text_at("code") == "already_logged"
+    expect conflict(repeat) == "already_logged"
     expect log(admin(), 1, "2026-09-15", 30).status() == 201
     expect weekly(1, "delivered") == "0 90 0"
 

@@ -186,6 +186,12 @@ pub fn bad_field(reply: Reply) -> Text {
   reply.text_at("field")
 }
 
+// Returns the code of a 409.
+pub fn conflict(reply: Reply) -> Text {
+  expect reply.status() == 409
+  reply.text_at("code")
+}
+
 pub fn link_parent(student_id: Int, email: Str) -> Reply {
   admin().post("/students/{student_id}/parents", json.object().put("email", email).finish())
 }

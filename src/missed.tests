@@ -1,18 +1,12 @@
 import keys { KeyChecks }
 import tasks
-import server/scenarios { Reply }
+import server/scenarios
 import ./district {
-  admin, ann_in_september, bad_field, close, confirmed_parent, enroll, fake_keys, figures,
+  admin, ann_in_september, bad_field, close, confirmed_parent, conflict, enroll, fake_keys, figures,
   figures_at, hire, listed, log, mandate, miss, open_school, weekly, with_server,
 }
 
 with scenarios, Keys, KeyChecks = fake_keys()
-
-// Returns the code of a 409.
-fn conflict(reply: Reply) -> Text {
-  expect reply.status() == 409
-  reply.text_at("code")
-}
 
 test "a missed session is listed with its reason, apart from the sessions that were given" {
   with_server(() => {

@@ -1,9 +1,9 @@
 import keys { KeyChecks }
 import tasks
-import server/scenarios { Reply }
+import server/scenarios
 import ./district {
-  admin, ann_in_september, bad_field, close, enroll, enroll_with_mandate, fake_keys, hire, listed,
-  log, mandate, open_school, weekly, with_server,
+  admin, ann_in_september, bad_field, close, conflict, enroll, enroll_with_mandate, fake_keys, hire,
+  listed, log, mandate, open_school, weekly, with_server,
 }
 
 with scenarios, Keys, KeyChecks = fake_keys()
@@ -194,16 +194,12 @@ test "whatever fails, a makeup that's retried under its key is credited once" {
 
 // ## Counting each minute once
 
-fn is_already_logged(reply: Reply) -> Bool {
-  reply.status() == 409 and reply.text_at("code") == "already_logged"
-}
-
 test "one hour can't be entered for several weeks" {
   with_server(() => {
     (tess, ann) = (hire("tess", "therapist"), ann_in_september())
     expect log(tess, ann, "2026-09-22", 60, makeup_for: "2026-09-07").status() == 201
-    expect is_already_logged(log(tess, ann, "2026-09-22", 60, makeup_for: "2026-09-14"))
-    expect is_already_logged(log(tess, ann, "2026-09-22", 60))
+    expect conflict(log(tess, ann, "2026-09-22", 60, makeup_for: "2026-09-14")) == "already_logged"
+    expect conflict(log(tess, ann, "2026-09-22", 60)) == "already_logged"
 
     report = admin().get("/shortfalls")
     expect listed(report, "week") == "2026-09-14 2026-09-21"
@@ -223,7 +219,7 @@ test "makeups that differ only in their starts all count, until the week is full
     expect weekly(ann, "credited") == "30 0 0" and weekly(ann, "shortfall") == "30 60 60"
     expect log(tess, ann, "2026-09-22", 30, makeup_for: week, start: "09:30").status() == 201
     again = log(tess, ann, "2026-09-22", 30, makeup_for: week, start: "09:30")
-    expect again.status() == 409 and again.text_at("code") == "no_shortfall"
+    expect conflict(again) == "no_shortfall"
   })
 }
 
@@ -232,7 +228,7 @@ test "a session can't share a minute with another therapist's, until that one is
     (tess, tom, ann) = (hire("tess", "therapist"), hire("tom", "therapist"), ann_in_september())
     first = log(tess, ann, "2026-09-15", 30, start: "10:00").int_at("id")
     for (given, start) in [(30, "10:29"), (31, "09:30"), (5, "10:10"), (120, "09:00")] {
-      expect is_already_logged(log(tom, ann, "2026-09-15", given, start: start))
+      expect conflict(log(tom, ann, "2026-09-15", given, start: start)) == "already_logged"
     }
 
     expect log(tom, ann, "2026-09-15", 30, start: "09:30").status() == 201
@@ -258,8 +254,8 @@ test "children and services may share a time, but of entries that race for one, 
       log(tess, ann, "2026-09-22", 30, makeup_for: weeks[at], start: "11:00")
     }))
 
-    expect replies.count(reply => reply.status() == 201) == 1
-    expect replies.count(is_already_logged) == 2
+    refused = replies.filter(reply => reply.status() != 201)
+    expect refused.map(conflict) == ["already_logged", "already_logged"]
     short = listed(admin().get("/shortfalls?student_id={ann}&service=speech"), "shortfall")
     expect short.words().filter_map(word => word.to_int()).sum() == 120
   })
