@@ -187,9 +187,10 @@ test "the database refuses a missed session that shares a minute, or is outside 
 
 test "the database refuses a new missed session that's longer than its own week's mandate" {
   with_server(() => {
-    ann = enroll_with_mandate("ann")
-    _ = mandate(ann, 1, 90, first_week: "2027-02-08")
-    _ = mandate(ann, 1, 90, "occupational")
+    (ann, elm) = (enroll("ann"), open_school("Elm"))
+    expect mandate(ann, elm, 60).status() == 201
+    _ = mandate(ann, elm, 90, first_week: "2027-02-08")
+    _ = mandate(ann, elm, 90, "occupational")
     _ = log(admin(), ann, "2027-02-02", 60)  // The week is full, so no other rule is broken.
     expect refusal([
       "insert into missed_session values (1, 1, 'speech', '2027-02-03', '09:00', 61, 'school_event', '2027-02-01', 1)",
@@ -202,11 +203,12 @@ test "the database refuses a new missed session that's longer than its own week'
 
 test "the database refuses a week whose reasons disagree with its missed sessions" {
   with_server(() => {
-    ann = enroll_with_mandate("ann")
+    (ann, elm) = (enroll("ann"), open_school("Elm"))
+    expect mandate(ann, elm, 60).status() == 201
     _ = miss(admin(), ann, "2027-02-02", "student_absent", 40)
     _ = miss(admin(), ann, "2027-02-09", "school_event", 40)
     _ = miss(admin(), ann, "2027-02-16", "student_refused", 10)
-    _ = close(1, "2027-02-19")
+    _ = close(elm, "2027-02-19")
     writes: List<Sql> = [
       "update ledger set excused = 41 where excused = 40",
       "update ledger set excused = 39 where excused = 40",

@@ -172,11 +172,11 @@ pub fn enroll_with_mandate(name: Str) -> Int {
   student_id
 }
 
-// Returns Ann, number 1001, who is owed 60 minutes of speech at Elm in each of three weeks that
-// have ended, from 2026-09-07 to 2026-09-21.
-pub fn ann_in_september() -> Int {
+// Returns Ann, number 1001, who is owed 60 minutes of speech at that school in each week from
+// 2026-09-07 to `last_week`. Those have all ended when the scene begins.
+pub fn ann_in_september(school_id: Int, last_week: Str = "2026-09-21") -> Int {
   ann = admin().post("/students", `{"number":"1001","name":"Ann"}`).int_at("id")
-  expect mandate(ann, open_school("Elm"), 60, "speech", "2026-09-07", "2026-09-21").status() == 201
+  expect mandate(ann, school_id, 60, "speech", "2026-09-07", last_week).status() == 201
   ann
 }
 

@@ -10,7 +10,7 @@ with scenarios, Keys, KeyChecks = fake_keys()
 
 test "a missed session is listed with its reason, apart from the sessions that were given" {
   with_server(() => {
-    (tess, ann) = (hire("tess", "therapist"), ann_in_september())
+    (tess, ann) = (hire("tess", "therapist"), ann_in_september(open_school("Elm")))
     _ = log(tess, ann, "2026-09-08", 30)
     expect miss(tess, ann, "2026-09-22", "school_event").text_at("week") == "2026-09-21"
     for (date, reason) in [
@@ -38,7 +38,7 @@ test "a missed session is listed with its reason, apart from the sessions that w
 
 test "a missed session needs one of the four reasons, and is checked as a session is" {
   with_server(() => {
-    (tess, ann) = (hire("tess", "therapist"), ann_in_september())
+    (tess, ann) = (hire("tess", "therapist"), ann_in_september(open_school("Elm")))
     for reason in ["sick", "", "Student_Absent", "student_absent "] {
       expect bad_field(miss(tess, ann, "2026-09-08", reason)) == "reason"
     }
@@ -72,7 +72,8 @@ test "a missed session needs one of the four reasons, and is checked as a sessio
 
 test "a session can only be missed on a day when that week's school is open" {
   with_server(() => {
-    (ann, elm, oak) = (ann_in_september(), 1, open_school("Oak"))
+    (elm, oak) = (open_school("Elm"), open_school("Oak"))
+    ann = ann_in_september(elm)
     _ = mandate(ann, oak, 60, "speech", "2026-09-14", "2026-09-14")
     for day in ["2026-09-08", "2026-09-15"] { _ = close(elm, day) }
     for day in ["2026-09-09", "2026-09-16"] { _ = close(oak, day) }
@@ -88,7 +89,7 @@ test "a session can only be missed on a day when that week's school is open" {
 test "a missed session is removed by its own therapist or a coordinator" {
   with_server(() => {
     (tess, tom) = (hire("tess", "therapist"), hire("tom", "therapist"))
-    (cora, ann) = (hire("cora", "coordinator"), ann_in_september())
+    (cora, ann) = (hire("cora", "coordinator"), ann_in_september(open_school("Elm")))
     first = miss(tess, ann, "2026-09-08").int_at("id")
     second = miss(tess, ann, "2026-09-09").int_at("id")
 
@@ -103,8 +104,9 @@ test "a missed session is removed by its own therapist or a coordinator" {
 
 test "a parent sees their own child's missed sessions, and can't record or remove one" {
   with_server(() => {
-    (ann, ben) = (ann_in_september(), enroll("ben"))
-    _ = mandate(ben, 1, 60, "speech", "2026-09-07", "2026-09-21")
+    elm = open_school("Elm")
+    (ann, ben) = (ann_in_september(elm), enroll("ben"))
+    _ = mandate(ben, elm, 60, "speech", "2026-09-07", "2026-09-21")
     for student_id in [ann, ben] {
       expect miss(admin(), student_id, "2026-09-08").status() == 201
     }
@@ -122,7 +124,7 @@ test "a parent sees their own child's missed sessions, and can't record or remov
 
 test "a whole day's absence is refused, so it can't excuse a session that the district missed" {
   with_server(() => {
-    (tess, ann) = (hire("tess", "therapist"), ann_in_september())
+    (tess, ann) = (hire("tess", "therapist"), ann_in_september(open_school("Elm")))
     all_day = miss(tess, ann, "2026-09-08", minutes: 390, start: "08:30")
     expect conflict(all_day) == "over_mandate" and all_day.contains("length of the planned session")
     expect listed(tess.get("/missed-sessions"), "id") == ""
@@ -136,8 +138,9 @@ test "a whole day's absence is refused, so it can't excuse a session that the di
 
 test "the limit is the whole mandate whatever the closures, and only for a session that was missed" {
   with_server(() => {
-    ann = ann_in_september()
-    _ = close(1, "2026-09-07")
+    elm = open_school("Elm")
+    ann = ann_in_september(elm)
+    _ = close(elm, "2026-09-07")
     whole = miss(admin(), ann, "2026-09-08", minutes: 60)
     expect whole.status() == 201 and figures_at(whole, "balance") == "48/48/0/0"
 
@@ -153,14 +156,15 @@ test "the limit is the whole mandate whatever the closures, and only for a sessi
 
 test "a lower mandate limits new missed sessions, and leaves those that are stored" {
   with_server(() => {
-    ann = ann_in_september()
+    elm = open_school("Elm")
+    ann = ann_in_september(elm)
     _ = miss(admin(), ann, "2026-09-08", minutes: 60)
-    expect mandate(ann, 1, 30, "speech", "2026-09-07", "2026-09-07").status() == 201
+    expect mandate(ann, elm, 30, "speech", "2026-09-07", "2026-09-07").status() == 201
     expect listed(admin().get("/missed-sessions"), "minutes") == "60"
     expect figures("/weeks?to=2026-09-07") == "30/30/0/0"
     expect conflict(miss(admin(), ann, "2026-09-09", minutes: 31)) == "over_mandate"
 
-    expect mandate(ann, 1, 0, "speech", "2026-09-07", "2026-09-07").status() == 201
+    expect mandate(ann, elm, 0, "speech", "2026-09-07", "2026-09-07").status() == 201
     expect conflict(miss(admin(), ann, "2026-09-09", minutes: 1)) == "over_mandate"
     expect miss(admin(), ann, "2026-09-15", minutes: 60).status() == 201
   })
@@ -168,10 +172,11 @@ test "a lower mandate limits new missed sessions, and leaves those that are stor
 
 test "a missed session that races with a lower mandate is only accepted under the higher one" {
   with_server(() => {
-    (tess, ann) = (hire("tess", "therapist"), ann_in_september())
+    elm = open_school("Elm")
+    (tess, ann) = (hire("tess", "therapist"), ann_in_september(elm))
     replies = simulate(only: [], () => tasks.map_index(2, at => match at {
       0 => miss(tess, ann, "2026-09-08", minutes: 60)
-      else => mandate(ann, 1, 30, "speech", "2026-09-07", "2026-09-07")
+      else => mandate(ann, elm, 30, "speech", "2026-09-07", "2026-09-07")
     }))
 
     expect replies[1].status() == 201
@@ -189,7 +194,8 @@ test "a missed session that races with a lower mandate is only accepted under th
 
 test "a missed session can't share a minute with a session, a makeup or another, until it's removed" {
   with_server(() => {
-    (tess, tom, ann) = (hire("tess", "therapist"), hire("tom", "therapist"), ann_in_september())
+    (tess, tom) = (hire("tess", "therapist"), hire("tom", "therapist"))
+    ann = ann_in_september(open_school("Elm"))
     day: Str = "2026-09-15"
     _ = log(tess, ann, day, 30, start: "10:00")
     expect conflict(miss(tess, ann, day, start: "10:29")) == "already_logged"
@@ -209,9 +215,10 @@ test "a missed session can't share a minute with a session, a makeup or another,
 
 test "a missed session keeps its time while its day is closed, but other refusals come first" {
   with_server(() => {
-    ann = ann_in_september()
+    elm = open_school("Elm")
+    ann = ann_in_september(elm)
     _ = miss(admin(), ann, "2026-09-08")
-    _ = close(1, "2026-09-08")
+    _ = close(elm, "2026-09-08")
     expect conflict(miss(admin(), ann, "2026-09-08")) == "not_school_day"
     expect conflict(log(admin(), ann, "2026-09-08", 30)) == "already_logged"
   })
@@ -219,7 +226,7 @@ test "a missed session keeps its time while its day is closed, but other refusal
 
 test "when a missed session races a session or a makeup for one time, just one is accepted" {
   with_server(() => {
-    (tess, ann) = (hire("tess", "therapist"), ann_in_september())
+    (tess, ann) = (hire("tess", "therapist"), ann_in_september(open_school("Elm")))
     rival: Text? = each(none, some("2026-09-07"))
     replies = simulate(only: [], () => tasks.map_index(2, at => match at {
       0 => log(tess, ann, "2026-09-22", 30, makeup_for: rival, start: "11:00")
@@ -237,7 +244,7 @@ test "when a missed session races a session or a makeup for one time, just one i
 
 test "the child's reasons excuse minutes, and the district's only explain them" {
   with_server(() => {
-    (tess, ann) = (hire("tess", "therapist"), ann_in_september())
+    (tess, ann) = (hire("tess", "therapist"), ann_in_september(open_school("Elm")))
     _ = log(tess, ann, "2026-09-08", 30)
     report = admin().get("/shortfalls.csv").bytes()
 
@@ -256,7 +263,7 @@ test "the child's reasons excuse minutes, and the district's only explain them" 
 
 test "a makeup pays off what's owed first, and may then fill a week that's wholly excused" {
   with_server(() => {
-    (tess, ann) = (hire("tess", "therapist"), ann_in_september())
+    (tess, ann) = (hire("tess", "therapist"), ann_in_september(open_school("Elm")))
     week: Str = "2026-09-07"
     _ = miss(tess, ann, "2026-09-08", "student_refused")
     expect figures_at(miss(tess, ann, "2026-09-10", "school_event"), "balance") == "60/30/30/0"
@@ -275,7 +282,7 @@ test "a makeup pays off what's owed first, and may then fill a week that's wholl
 
 test "no more is excused than the week is short, and the rest doesn't carry over" {
   with_server(() => {
-    ann = ann_in_september()
+    ann = ann_in_september(open_school("Elm"))
     given = log(admin(), ann, "2026-09-08", 45).int_at("id")
     absent = miss(admin(), ann, "2026-09-10").int_at("id")
     expect figures() == "15/15/0/0 60/0/60/60 60/0/60/60"
@@ -288,7 +295,8 @@ test "no more is excused than the week is short, and the rest doesn't carry over
 
 test "a missed session counts for nothing while a closure or a transfer has closed its day" {
   with_server(() => {
-    (ann, elm, oak) = (ann_in_september(), 1, open_school("Oak"))
+    (elm, oak) = (open_school("Elm"), open_school("Oak"))
+    ann = ann_in_september(elm)
     first_week: Str = "/weeks?to=2026-09-07"
     _ = miss(admin(), ann, "2026-09-08")
     expect figures(first_week) == "60/30/30/30"
@@ -310,9 +318,10 @@ test "a missed session counts for nothing while a closure or a transfer has clos
 
 test "a missed session that races with the closing of its day excuses nothing" {
   with_server(() => {
-    (tess, ann) = (hire("tess", "therapist"), ann_in_september())
+    elm = open_school("Elm")
+    (tess, ann) = (hire("tess", "therapist"), ann_in_september(elm))
     replies = simulate(only: [], () => tasks.map_index(2, at => {
-      if at == 0 { miss(tess, ann, "2026-09-08") } else { close(1, "2026-09-08") }
+      if at == 0 { miss(tess, ann, "2026-09-08") } else { close(elm, "2026-09-08") }
     }))
 
     expect replies[0].status() == 201 or conflict(replies[0]) == "not_school_day"
@@ -322,8 +331,8 @@ test "a missed session that races with the closing of its day excuses nothing" {
 
 test "a missed session that's retried under its key is excused once, even if a reply is lost" {
   with_server(() => {
-    (tess, ann) =
-      (hire("tess", "therapist").with_header("idempotency-key", "k"), ann_in_september())
+    tess = hire("tess", "therapist").with_header("idempotency-key", "k")
+    ann = ann_in_september(open_school("Elm"))
     _ = simulate(only: [:lost_reply], () => miss(tess, ann, "2026-09-08"))
     expect miss(tess, ann, "2026-09-08").status() == 201
     expect figures("/weeks?to=2026-09-07") == "60/30/30/30"

@@ -15,9 +15,10 @@ fn totals(reply: Reply) -> List<Text> {
   })
 }
 
-// Ann's first week is excused, and so is Cy's. Cy's other one is under way.
-fn set_up_three_children() {
-  (ann, ben, cy, elm) = (ann_in_september(), enroll("Ben"), enroll("Cy"), 1)
+// Ann's first week is excused, and so is Cy's. Cy's other one is under way. Returns Ann and Ben.
+fn set_up_three_children() -> (Int, Int) {
+  elm = open_school("Elm")
+  (ann, ben, cy) = (ann_in_september(elm), enroll("Ben"), enroll("Cy"))
   _ = log(admin(), ann, "2026-09-08", 30)
   _ = miss(admin(), ann, "2026-09-10", "student_absent")
   _ = miss(admin(), ann, "2026-09-15", "therapist_absent")
@@ -25,11 +26,12 @@ fn set_up_three_children() {
   _ = mandate(ben, elm, 150, "occupational", "2026-09-21", "2026-09-21")
   for week in ["2026-09-07", "2027-03-01"] { _ = mandate(cy, elm, 30, "speech", week, week) }
   _ = miss(admin(), cy, "2026-09-08", "student_absent")
+  (ann, ben)
 }
 
 test "the list has what's owed for weeks that have ended, with the largest total first" {
   with_server(() => {
-    set_up_three_children()
+    _ = set_up_three_children()
     tess = hire("tess", "therapist")
     whole = tess.get("/owed")
     expect totals(whole) == ["Ben occupational 150", "Ann speech 120", "Ben speech 120"]
@@ -50,12 +52,12 @@ test "the list has what's owed for weeks that have ended, with the largest total
 
 test "filters pick the weeks before they're totaled" {
   with_server(() => {
-    set_up_three_children()
+    (ann, ben) = set_up_three_children()
     expect totals(admin().get("/owed?to=2026-09-14")) == ["Ben speech 120", "Ann speech 60"]
-    expect totals(admin().get("/owed?student_id=2&service=speech")) == ["Ben speech 120"]
+    expect totals(admin().get("/owed?student_id={ben}&service=speech")) == ["Ben speech 120"]
 
     oak = open_school("Oak")
-    _ = mandate(1, oak, 45, "speech", "2026-09-21", "2026-09-21")
+    _ = mandate(ann, oak, 45, "speech", "2026-09-21", "2026-09-21")
     at_oak = admin().get("/owed?school_id={oak}")
     expect totals(at_oak) == ["Ann speech 45"]
     expect at_oak.json_at("items.0.weeks") == `[{"week":"2026-09-21","school_id":2,"owed":45}]`
@@ -64,7 +66,8 @@ test "filters pick the weeks before they're totaled" {
 
 test "one child's equal totals go by service, across pages too" {
   with_server(() => {
-    _ = mandate(ann_in_september(), 1, 180, "occupational", "2026-09-07", "2026-09-07")
+    elm = open_school("Elm")
+    _ = mandate(ann_in_september(elm), elm, 180, "occupational", "2026-09-07", "2026-09-07")
     first = admin().get("/owed?limit=1")
     expect totals(first) == ["Ann occupational 180"]
     expect totals(admin().get("/owed?after={first.text_at("next")}")) == ["Ann speech 180"]
@@ -73,7 +76,8 @@ test "one child's equal totals go by service, across pages too" {
 
 test "the list is for staff, and refuses a mistyped filter as the reports do" {
   with_server(() => {
-    (tess, pat) = (hire("tess", "therapist"), confirmed_parent(ann_in_september(), "pat"))
+    (tess, ann) = (hire("tess", "therapist"), ann_in_september(open_school("Elm")))
+    pat = confirmed_parent(ann, "pat")
     expect pat.get("/owed").status() == 403 and anonymous().get("/owed").status() == 401
     for (query, field) in [
       ("service=speach", "service"),

@@ -39,7 +39,7 @@ test "a session that couldn't count toward a week, or hasn't happened, is refuse
 
 test "a session needs a start, exactly as HH:MM, and has to end by midnight" {
   with_server(() => {
-    (tess, ann) = (hire("tess", "therapist"), ann_in_september())
+    (tess, ann) = (hire("tess", "therapist"), ann_in_september(open_school("Elm")))
     for start in ["9:00", "24:00", "09:60", "09:00:00", "", " 9:00", "+9:00", "09.00", "09:00Z"] {
       expect bad_field(log(tess, ann, "2026-09-08", 30, start: start)) == "start"
     }
@@ -196,7 +196,7 @@ test "whatever fails, a makeup that's retried under its key is credited once" {
 
 test "one hour can't be entered for several weeks" {
   with_server(() => {
-    (tess, ann) = (hire("tess", "therapist"), ann_in_september())
+    (tess, ann) = (hire("tess", "therapist"), ann_in_september(open_school("Elm")))
     expect log(tess, ann, "2026-09-22", 60, makeup_for: "2026-09-07").status() == 201
     expect conflict(log(tess, ann, "2026-09-22", 60, makeup_for: "2026-09-14")) == "already_logged"
     expect conflict(log(tess, ann, "2026-09-22", 60)) == "already_logged"
@@ -210,7 +210,7 @@ test "one hour can't be entered for several weeks" {
 
 test "makeups that differ only in their starts all count, until the week is full" {
   with_server(() => {
-    (tess, ann) = (hire("tess", "therapist"), ann_in_september())
+    (tess, ann) = (hire("tess", "therapist"), ann_in_september(open_school("Elm")))
     week: Str = "2026-09-07"
     for start in ["09:00", "09:15"] {
       expect log(tess, ann, "2026-09-22", 15, makeup_for: week, start: start).status() == 201
@@ -225,7 +225,8 @@ test "makeups that differ only in their starts all count, until the week is full
 
 test "a session can't share a minute with another therapist's, until that one is removed" {
   with_server(() => {
-    (tess, tom, ann) = (hire("tess", "therapist"), hire("tom", "therapist"), ann_in_september())
+    (tess, tom) = (hire("tess", "therapist"), hire("tom", "therapist"))
+    ann = ann_in_september(open_school("Elm"))
     first = log(tess, ann, "2026-09-15", 30, start: "10:00").int_at("id")
     for (given, start) in [(30, "10:29"), (31, "09:30"), (5, "10:10"), (120, "09:00")] {
       expect conflict(log(tom, ann, "2026-09-15", given, start: start)) == "already_logged"
@@ -241,9 +242,10 @@ test "a session can't share a minute with another therapist's, until that one is
 
 test "children and services may share a time, but of entries that race for one, just one counts" {
   with_server(() => {
-    (tess, ann, ben) = (hire("tess", "therapist"), ann_in_september(), enroll("ben"))
-    _ = mandate(ann, 1, 60, "occupational", "2026-09-07", "2026-09-21")
-    _ = mandate(ben, 1, 60, "speech", "2026-09-07", "2026-09-21")
+    elm = open_school("Elm")
+    (tess, ann, ben) = (hire("tess", "therapist"), ann_in_september(elm), enroll("ben"))
+    _ = mandate(ann, elm, 60, "occupational", "2026-09-07", "2026-09-21")
+    _ = mandate(ben, elm, 60, "speech", "2026-09-07", "2026-09-21")
     for (student_id, service) in [(ann, "speech"), (ann, "occupational"), (ben, "speech")] {
       expect log(tess, student_id, "2026-09-08", 30, service).status() == 201
     }

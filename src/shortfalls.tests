@@ -47,7 +47,7 @@ test "the state report has the shortfalls of the chosen school and service" {
 
 test "the state report only has the three figures for reasons if they're asked for" {
   with_server(() => {
-    ann = ann_in_september()
+    ann = ann_in_september(open_school("Elm"))
     _ = log(admin(), ann, "2026-09-08", 30)
     before = admin().get("/shortfalls.csv")
     _ = miss(admin(), ann, "2026-09-10", "student_absent")
@@ -137,7 +137,7 @@ fn reported_weeks(path: Str, query: Str) -> Text {
 
 test "a report is refused if a filter names something that doesn't exist, or its weeks are reversed" {
   with_server(() => {
-    _ = ann_in_september()
+    _ = ann_in_september(open_school("Elm"))
     for path in report_paths {
       for (query, field) in [
         ("service=speach", "service"),
@@ -161,7 +161,7 @@ test "a report is refused if a filter names something that doesn't exist, or its
 // The scene begins on Monday 2027-03-01, and this moves it on to Wednesday.
 test "a report is refused if its first week hasn't ended, but its last may be any" {
   with_server(() => {
-    _ = ann_in_september()
+    _ = ann_in_september(open_school("Elm"))
     move_clock(48h)
     for path in report_paths + ["/owed"] {
       for from in ["2062-09-07", "2027-03-03", "2027-03-01", "2027-03-01&to=2027-03-07"] {
@@ -197,7 +197,7 @@ test "a report can begin with a week once that has ended in the district's time 
 
 test "a report's filter may be empty or match nothing, and other routes' may name anything" {
   with_server(() => {
-    pat = confirmed_parent(ann_in_september(), "pat")
+    pat = confirmed_parent(ann_in_september(open_school("Elm")), "pat")
     for path in report_paths {
       expect reported_weeks(path, "service=occupational") == ""
       expect reported_weeks(path, "service=") == "2026-09-07 2026-09-14 2026-09-21"
@@ -215,7 +215,7 @@ test "a report's filter may be empty or match nothing, and other routes' may nam
 
 test "a report's filter that's spelled oddly is either applied or refused, and never skipped" {
   with_server(() => {
-    _ = ann_in_september()
+    _ = ann_in_september(open_school("Elm"))
     for path in report_paths {
       for query in [
         "%73ervice=occupational", "&&service=occupational&", "student_id=1&to=2026-09-06",

@@ -23,7 +23,7 @@ test "a student's details can be corrected, but no two share a number" {
 
 test "a stray space can't enroll a child twice" {
   with_server(() => {
-    ann = ann_in_september()
+    ann = ann_in_september(open_school("Elm"))
     for body in [`{"number":"1001 ","name":"Ann"}`, `{"number":" 1002","name":"Bo"}`] {
       expect bad_field(admin().post("/students", body)) == "number"
     }
@@ -43,10 +43,10 @@ fn details(number: Str, name: Str = "Ann") -> Text {
   json.object().put("number", number).put("name", name).finish()
 }
 
-// Gives the student a short week at the first school, and returns their number and name as the
+// Gives the student a short week at that school, and returns their number and name as the
 // state's program reads them.
-fn as_reported(student_id: Int) -> List<Text> {
-  expect mandate(student_id, 1, 60, "speech", "2026-09-07", "2026-09-07").status() == 201
+fn as_reported(student_id: Int, school_id: Int) -> List<Text> {
+  expect mandate(student_id, school_id, 60, "speech", "2026-09-07", "2026-09-07").status() == 201
   copy csv.rows(admin().get("/shortfalls.csv?student_id={student_id}").body, ',')[1][2..4]
 }
 
@@ -73,11 +73,11 @@ test "a number that the report would change, or that hides a character, is refus
 
 test "a number has 1 to 200 characters and is reported as entered, but a name's formula is marked" {
   with_server(() => {
-    _ = open_school("Elm")
+    elm = open_school("Elm")
     numbers: List<Text> = ["007", "A-12", "2026/14.b_2", "12 345", "1E5", "9".repeat(200)]
     for number in numbers {
       id = admin().post("/students", details(number, "=1+1")).int_at("id")
-      expect as_reported(id) == [number, "'=1+1"]
+      expect as_reported(id, elm) == [number, "'=1+1"]
     }
 
     for number in ["", "9".repeat(201)] {
@@ -109,12 +109,12 @@ test "any number that's accepted can be seen in full, and reaches the state as i
 ) {
   set_time_limit(5m)
   with_server(() => {
-    _ = open_school("=Elm,")
+    elm = open_school("=Elm,")
     for pieces in numbers {
       number = pieces.map(piece => piece.text()).join("")
       reply = admin().post("/students", details(number, "-Ann"))
       if reply.status() == 201 {
-        expect as_reported(reply.int_at("id"))[0] == number
+        expect as_reported(reply.int_at("id"), elm)[0] == number
         expect number.trim() == number and number.bytes.all(byte => byte is ' '..='~')
       } else if reply.status() != 409 {
         expect bad_field(reply) == "number"
@@ -128,14 +128,14 @@ const letters_and_digits: Str = "ABCDEFGHIJKLMNOPQRSTUVWXYZabcdefghijklmnopqrstu
 test "each character is accepted just where a number may have it, and is then reported as it is" {
   set_time_limit(120s)
   with_server(() => {
-    _ = open_school("Elm")
+    elm = open_school("Elm")
     ann = admin().post("/students", details("1001")).int_at("id")
     ascii = List.filled_by(128, byte => Char(u8(byte)))
     for char in ascii + "é٣１А\u{ad}\u{200d}\u{2010}\u{2060}\u{feff}".char_list() {
       for (number, others) in [("{char}1", ""), ("1{char}1", "-./_ "), ("1{char}", "-./_")] {
         reply = admin().put("/students/{ann}", details(number))
         if "{letters_and_digits}{others}".contains("{char}") {
-          expect reply.status() == 200 and as_reported(ann)[0] == number
+          expect reply.status() == 200 and as_reported(ann, elm)[0] == number
         } else {
           expect bad_field(reply) == "number"
         }
