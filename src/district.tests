@@ -1,4 +1,5 @@
 // The steps that the scenes share, each of which calls the real server.
+import csv
 import json
 import keys { FakeKeys }
 import smtp
@@ -86,10 +87,14 @@ pub fn mandate(
   admin().post("/students/{student_id}/mandates", body.finish())
 }
 
-// Returns one field of each item in a list's reply, with spaces between them.
-pub fn listed(reply: Reply, field: Str) -> Text {
-  List.filled_by(reply.int_at("items.size"), at => reply.text_at("items.{at}.{field}")).join(" ")
+// Returns one field of each item in a reply's list, with spaces between them.
+pub fn listed(reply: Reply, field: Str, list: Str = "items") -> Text {
+  List.filled_by(reply.int_at("{list}.size"), at => reply.text_at("{list}.{at}.{field}")).join(" ")
 }
+
+pub const report_paths: List<Text> = ["/shortfalls", "/shortfalls.csv", "/owed"]
+
+pub fn cells_of(file: Reply) -> List<List<Text>> { csv.rows(file.body, ',') }
 
 // Returns one field of each of the student's weeks.
 pub fn weekly(student_id: Int, field: Str) -> Text {

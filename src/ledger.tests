@@ -5,7 +5,7 @@ import time { Date }
 import server/scenarios { Reply, TestClient, kill, move_clock, start }
 import ./district {
   admin, bad_field, close, confirmed_parent, enroll, fake_keys, figures_at, hire, link_parent,
-  listed, log, mandate, miss, open_school, with_server,
+  listed, log, mandate, miss, open_school, report_paths, with_server,
 }
 
 with scenarios, Keys, KeyChecks = fake_keys()
@@ -376,7 +376,7 @@ fn Model.expect_refused_report(self, choice: Choice, typo: Typo) {
 
   query = "{rest.query()}&{name.percent_encode()}={value.percent_encode()}"
   is_csv_option = name == "reasons" and value is "" | "true" | "false"
-  for path in ["/shortfalls", "/shortfalls.csv", "/owed"] {
+  for path in report_paths {
     reply = admin().get("{path}?{query}")
     if is_csv_option and path == "/shortfalls.csv" and @can_report(choice) {
       expect reply.status() == 200

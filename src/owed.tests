@@ -74,21 +74,12 @@ test "one child's equal totals go by service, across pages too" {
   })
 }
 
-test "the list is for staff, and refuses a mistyped filter as the reports do" {
+test "the list is for staff, and takes the same options as /shortfalls" {
   with_server(() => {
     (tess, ann) = (hire("tess", "therapist"), ann_in_september(open_school("Elm")))
     pat = confirmed_parent(ann, "pat")
     expect pat.get("/owed").status() == 403 and anonymous().get("/owed").status() == 401
-    for (query, field) in [
-      ("service=speach", "service"),
-      ("school=1", "school"),
-      ("school_id=999", "school_id"),
-      ("student_id=999", "student_id"),
-      ("from=2026-09-14&to=2026-09-13", "from"),
-      ("reasons=true", "reasons"),
-    ] {
-      expect bad_field(tess.get("/owed?{query}")) == field
-    }
+    expect bad_field(tess.get("/owed?reasons=true")) == "reasons"
 
     for query in ["limit=0", "limit=201", "limit=x", "after=x"] {
       (ours, reports) = (tess.get("/owed?{query}"), admin().get("/shortfalls?{query}"))

@@ -1,9 +1,9 @@
-import csv
 import json
 import keys { KeyChecks }
 import server/scenarios
 import ./district {
-  admin, ann_in_september, bad_field, enroll, fake_keys, listed, mandate, open_school, with_server,
+  admin, ann_in_september, bad_field, cells_of, enroll, fake_keys, listed, mandate, open_school,
+  with_server,
 }
 
 with scenarios, Keys, KeyChecks = fake_keys()
@@ -47,7 +47,7 @@ fn details(number: Str, name: Str = "Ann") -> Text {
 // state's program reads them.
 fn as_reported(student_id: Int, school_id: Int) -> List<Text> {
   expect mandate(student_id, school_id, 60, "speech", "2026-09-07", "2026-09-07").status() == 201
-  copy csv.rows(admin().get("/shortfalls.csv?student_id={student_id}").body, ',')[1][2..4]
+  copy cells_of(admin().get("/shortfalls.csv?student_id={student_id}"))[1][2..4]
 }
 
 test "a number that the report would change, or that hides a character, is refused" {
