@@ -40,3 +40,11 @@ test "only a school day of a real school can be closed" {
     expect close(elm, "2027-02-30").status() == 404 and close(99, "2027-02-05").status() == 404
   })
 }
+
+test "a school that doesn't exist has no closures" {
+  with_server(() => {
+    _ = close(open_school("Elm"), "2026-09-07")
+    reply = admin().get("/schools/999/closures")
+    expect reply.status() == 200 and listed(reply, "day") == ""
+  })
+}

@@ -94,6 +94,12 @@ pub fn listed(reply: Reply, field: Str, list: Str = "items") -> Text {
 
 pub const report_paths: List<Text> = ["/shortfalls", "/shortfalls.csv", "/owed"]
 
+// The CSV's first line, unless it's asked for reasons.
+pub const csv_heading: Str = "week,school,student_number,student_name,service,weekly_minutes,open_days,required,delivered,credited,shortfall"
+
+// Returns the exact text of a CSV file that has these lines.
+pub fn csv_file(lines: [Text]) -> Text { "\u{feff}" + lines.map(line => "{line}\r\n").join("") }
+
 pub fn cells_of(file: Reply) -> List<List<Text>> { csv.rows(file.body, ',') }
 
 // Returns one field of each of the student's weeks.

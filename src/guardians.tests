@@ -1,8 +1,8 @@
 import keys { KeyChecks }
 import server/scenarios
 import ./district {
-  admin, ask_for_code, enroll, fake_keys, link_parent, listed, mailed_code, send_code, with_server,
-  with_token,
+  admin, ann_in_september, ask_for_code, confirmed_parent, enroll, fake_keys, link_parent, listed,
+  mailed_code, open_school, send_code, with_server, with_token,
 }
 
 with scenarios, Keys, KeyChecks = fake_keys()
@@ -19,6 +19,20 @@ test "an address is one parent, however it's capitalized, and can be taken off o
     expect admin().delete("/students/{bo}/parents/{pat}").status() == 204
     expect listed(admin().get("/students/{ann}/parents"), "email") == "pat@example.com"
     expect listed(admin().get("/students/{bo}/parents"), "email") == ""
+  })
+}
+
+test "a parent who's taken off and listed again keeps their id and their token" {
+  with_server(() => {
+    ann = ann_in_september(open_school("Elm"), last_week: "2026-09-14")
+    pat = confirmed_parent(ann, "pat")
+    id = admin().get("/students/{ann}/parents").int_at("items.0.id")
+    expect admin().delete("/students/{ann}/parents/{id}").status() == 204
+    children = pat.get("/students")
+    expect children.status() == 200 and listed(children, "name") == ""
+
+    expect link_parent(ann, "pat@example.com").int_at("id") == id
+    expect listed(pat.get("/students"), "name") == "Ann"
   })
 }
 

@@ -2,7 +2,9 @@ import keys { KeyChecks }
 import tasks
 import server/scenarios
 import server/test_db
-import ./district { admin, enroll, fake_keys, mandate, open_school, weekly, with_server }
+import ./district {
+  admin, ann_in_september, bad_field, enroll, fake_keys, mandate, open_school, weekly, with_server,
+}
 
 with scenarios, Keys, KeyChecks = fake_keys()
 
@@ -40,6 +42,19 @@ test "a mandate covers whole weeks, of a student, a school and a service that ex
 
     expect mandate(ann, elm, 60, last_week: "2037-01-26").status() == 201
     expect stored_weeks().size == max_weeks
+  })
+}
+
+test "a mandate is checked for its weeks, then its student, its school and its service" {
+  with_server(() => {
+    elm = open_school("Elm")
+    ann = ann_in_september(elm, last_week: "2026-09-14")
+    (early, late) = ("2026-09-07", "2026-09-14")
+    backward = mandate(999, 999, 60, "music", late, early)
+    expect backward.status() == 400 and backward.text_at("code") == "bad_span"
+    expect mandate(999, 999, 60, "music", early, late).status() == 404
+    expect bad_field(mandate(ann, 999, 60, "music", early, late)) == "school_id"
+    expect bad_field(mandate(ann, elm, 60, "music", early, late)) == "service"
   })
 }
 

@@ -70,6 +70,16 @@ test "a missed session needs one of the four reasons, and is checked as a sessio
   })
 }
 
+test "a missed session is checked for its start, then its date, and then its mandate" {
+  with_server(() => {
+    _ = ann_in_september(open_school("Elm"), last_week: "2026-09-14")
+    expect bad_field(miss(admin(), 999, "2062-09-08", minutes: 31, start: "23:30")) == "start"
+    future = miss(admin(), 999, "2062-09-08", start: "23:30")
+    expect future.status() == 400 and future.text_at("code") == "future_date"
+    expect conflict(miss(admin(), 999, "2026-09-08", start: "23:30")) == "no_mandate"
+  })
+}
+
 test "a session can only be missed on a day when that week's school is open" {
   with_server(() => {
     (elm, oak) = (open_school("Elm"), open_school("Oak"))
@@ -336,5 +346,22 @@ test "a missed session that's retried under its key is excused once, even if a r
     _ = simulate(only: [:lost_reply], () => miss(tess, ann, "2026-09-08"))
     expect miss(tess, ann, "2026-09-08").status() == 201
     expect figures("/weeks?to=2026-09-07") == "60/30/30/30"
+  })
+}
+
+// A given session has the same id, so a repeat has to look for its row in the right table.
+test "a key repeats its first reply, takes no other entry, and can't bring a removed one back" {
+  with_server(() => {
+    tess = hire("tess", "therapist")
+    ann = ann_in_september(open_school("Elm"), last_week: "2026-09-14")
+    keyed = tess.with_header("idempotency-key", "missed")
+    (first, again) = (miss(keyed, ann, "2026-09-09"), miss(keyed, ann, "2026-09-09"))
+    expect first.status() == 201 and again.status() == 201 and again.body == first.body
+    expect conflict(miss(keyed, ann, "2026-09-09", minutes: 20)) == "key_reused"
+
+    expect log(tess, ann, "2026-09-10", 30).int_at("id") == first.int_at("id")
+    expect tess.delete("/missed-sessions/{first.int_at("id")}").status() == 204
+    expect conflict(miss(keyed, ann, "2026-09-09")) == "already_done"
+    expect listed(tess.get("/missed-sessions"), "id") == ""
   })
 }

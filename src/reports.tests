@@ -2,8 +2,8 @@
 import keys { KeyChecks }
 import server/scenarios { move_clock }
 import ./district {
-  admin, ann_in_september, bad_field, cells_of, confirmed_parent, fake_keys, hire, listed,
-  open_school, report_paths, with_server, with_server_in,
+  admin, ann_in_september, bad_field, cells_of, confirmed_parent, csv_file, csv_heading, fake_keys,
+  hire, listed, open_school, report_paths, with_server, with_server_in,
 }
 
 with scenarios, Keys, KeyChecks = fake_keys()
@@ -121,5 +121,31 @@ test "a report's filter that's spelled oddly is either applied or refused, and n
         expect bad_field(admin().get("{path}?{query}")) == field
       }
     }
+  })
+}
+
+test "of several mistyped filters, each report names the same one first" {
+  with_server(() => {
+    _ = ann_in_september(open_school("Elm"), last_week: "2026-09-14")
+    for (query, field) in [
+      ("service=speach&school_id=999&student_id=999&from=2062-09-07&school=1", "school"),
+      ("service=speach&school_id=999&student_id=999&from=2062-09-07", "from"),
+      ("service=speach&school_id=999&student_id=999", "student_id"),
+      ("service=speach&school_id=999", "school_id"),
+      ("service=speach", "service"),
+    ] {
+      for path in report_paths { expect bad_field(admin().get("{path}?{query}")) == field }
+    }
+  })
+}
+
+test "a `to` that's before every mandate gives an empty report" {
+  with_server(() => {
+    _ = ann_in_september(open_school("Elm"), last_week: "2026-09-14")
+    for path in report_paths { expect reported_weeks(path, "to=1926-09-07") == "" }
+    file = admin().get("/shortfalls.csv?to=1926-09-07&reasons=true")
+    expect file.status() == 200
+    expect file.body == csv_file(["{csv_heading},excused,owed,unexplained"])
+    expect admin().get("/owed?to=1926-09-07").json_at("items") == "[]"
   })
 }

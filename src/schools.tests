@@ -20,3 +20,9 @@ test "a stray space can't split a school in two" {
     expect post_school("Elm Street").status() == 201
   })
 }
+
+test "a name that differs in case, or by an invisible character, is another school's" {
+  with_server(() => {
+    for name in ["Elm", "elm", "Elm\u{200b}"] { expect post_school(name).status() == 201 }
+  })
+}

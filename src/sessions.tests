@@ -100,6 +100,21 @@ test "a retry under the same key counts once, even if a reply is lost" {
   })
 }
 
+test "a key repeats its first reply, takes no other session, and can't bring a removed one back" {
+  with_server(() => {
+    tess = hire("tess", "therapist")
+    ann = ann_in_september(open_school("Elm"), last_week: "2026-09-14")
+    keyed = tess.with_header("idempotency-key", "given")
+    (first, again) = (log(keyed, ann, "2026-09-09", 30), log(keyed, ann, "2026-09-09", 30))
+    expect first.status() == 201 and again.status() == 201 and again.body == first.body
+    expect conflict(log(keyed, ann, "2026-09-09", 20)) == "key_reused"
+
+    expect tess.delete("/sessions/{first.int_at("id")}").status() == 204
+    expect conflict(log(keyed, ann, "2026-09-09", 30)) == "already_done"
+    expect listed(tess.get("/sessions"), "id") == ""
+  })
+}
+
 test "a makeup credits only the week that it names, and no more than its shortfall" {
   with_server(() => {
     (tess, ann) = (hire("tess", "therapist"), enroll_with_mandate("ann"))
@@ -260,5 +275,33 @@ test "children and services may share a time, but of entries that race for one, 
     expect refused.map(conflict) == ["already_logged", "already_logged"]
     short = listed(admin().get("/shortfalls?student_id={ann}&service=speech"), "shortfall")
     expect short.words().filter_map(word => word.to_int()).sum() == 120
+  })
+}
+
+// ## The order of refusals
+
+test "a session is checked for its start, then its date, and then its mandate" {
+  with_server(() => {
+    _ = ann_in_september(open_school("Elm"), last_week: "2026-09-14")
+    expect bad_field(log(admin(), 999, "2062-09-08", 31, start: "23:30")) == "start"
+    future = log(admin(), 999, "2062-09-08", 30, start: "23:30")
+    expect future.status() == 400 and future.text_at("code") == "future_date"
+    expect conflict(log(admin(), 999, "2026-09-08", 30, start: "23:30")) == "no_mandate"
+  })
+}
+
+test "a makeup is checked for its mandate, then the week that it names, and then its time" {
+  with_server(() => {
+    ann = ann_in_september(open_school("Elm"), last_week: "2026-09-14")
+    expect log(admin(), ann, "2026-09-15", 60).status() == 201
+    for (date, week, status, code) in [
+      ("2026-09-15", "2026-09-14", 400, "week_not_over"),
+      ("2026-09-15", "2026-09-21", 409, "no_mandate"),
+      ("2026-09-15", "2026-09-07", 409, "already_logged"),
+      ("2026-09-22", "2026-09-14", 409, "no_shortfall"),
+    ] {
+      reply = log(admin(), ann, date, 30, makeup_for: week)
+      expect reply.status() == status and reply.text_at("code") == code
+    }
   })
 }

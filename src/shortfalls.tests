@@ -1,8 +1,8 @@
 import keys { KeyChecks }
 import server/scenarios { move_clock }
 import ./district {
-  admin, ann_in_september, bad_field, cells_of, close, enroll, enroll_with_mandate, fake_keys, hire,
-  listed, log, mandate, miss, open_school, with_server, with_server_in,
+  admin, ann_in_september, bad_field, cells_of, close, csv_heading, enroll, enroll_with_mandate,
+  fake_keys, hire, listed, log, mandate, miss, open_school, with_server, with_server_in,
 }
 
 with scenarios, Keys, KeyChecks = fake_keys()
@@ -35,7 +35,7 @@ test "the state report has the shortfalls of the chosen school and service" {
     report = admin().get("/shortfalls.csv?school_id={elm}&service=speech")
     expect report.header("content-type") == "text/csv; charset=utf-8"
     expect cells_of(report).map(cells => cells.join(",")) == [
-      "week,school,student_number,student_name,service,weekly_minutes,open_days,required,delivered,credited,shortfall",
+      csv_heading,
       "2027-02-01,Elm,no-ann,ann,speech,32,4,26,10,7,9",
       "2027-02-08,Elm,no-ann,ann,speech,32,5,32,0,0,32",
     ]

@@ -2,8 +2,8 @@ import json
 import keys { KeyChecks }
 import server/scenarios
 import ./district {
-  admin, ann_in_september, bad_field, cells_of, enroll, fake_keys, listed, mandate, open_school,
-  with_server,
+  admin, ann_in_september, bad_field, cells_of, conflict, enroll, fake_keys, listed, mandate,
+  open_school, with_server,
 }
 
 with scenarios, Keys, KeyChecks = fake_keys()
@@ -37,6 +37,16 @@ test "a stray space can't enroll a child twice" {
   })
 }
 
+test "a student who doesn't exist has no mandates and no parents" {
+  with_server(() => {
+    _ = ann_in_september(open_school("Elm"), last_week: "2026-09-14")
+    for path in ["/students/999/mandates", "/students/999/parents"] {
+      reply = admin().get(path)
+      expect reply.status() == 200 and listed(reply, "id") == ""
+    }
+  })
+}
+
 // ## Student numbers
 
 fn details(number: Str, name: Str = "Ann") -> Text {
@@ -48,6 +58,16 @@ fn details(number: Str, name: Str = "Ann") -> Text {
 fn as_reported(student_id: Int, school_id: Int) -> List<Text> {
   expect mandate(student_id, school_id, 60, "speech", "2026-09-07", "2026-09-07").status() == 201
   copy cells_of(admin().get("/shortfalls.csv?student_id={student_id}"))[1][2..4]
+}
+
+test "numbers that differ only in case are different students'" {
+  with_server(() => {
+    for number in ["a1", "A1"] {
+      expect admin().post("/students", details(number)).status() == 201
+    }
+
+    expect conflict(admin().post("/students", details("a1"))) == "number_taken"
+  })
 }
 
 test "a number that the report would change, or that hides a character, is refused" {
