@@ -6,6 +6,7 @@ import server/db { Tx }
 import ./access
 import ./calendar { Day, OpenDays, Week }
 import ./minutes { Accounted, Balance, MissedSession, Session, Standing, WeeklyMinutes }
+import ./slots { Booking }
 
 pub data Key is Row { student_id: Int, service: Text, week: Week }
 
@@ -22,10 +23,10 @@ pub fn find(edit tx: Tx, key: Key) -> Line? {
     """)
 }
 
-// Returns a child's sessions of one service on that day, whoever logged them, and whichever weeks
-// they count toward. A missed one is there as it was planned, since it takes up its time too.
-pub fn sessions_on(edit tx: Tx, student_id: Int, service: Str, date: Day) -> List<Session> {
-  tx.all<Session>("""
+// Returns a child's sessions of one service on that day, given or missed, whoever logged them, and
+// whichever weeks they count toward.
+pub fn bookings_on(edit tx: Tx, student_id: Int, service: Str, date: Day) -> List<Booking> {
+  tx.all<Booking>("""
     select date, start, minutes, makeup_for from {access.all_sessions()}
     where student_id = {student_id} and service = {service} and date = {date}
     union all

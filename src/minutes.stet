@@ -2,20 +2,14 @@
 import format { Flat }
 import json { Json }
 import sql { Row }
-import ./calendar { ClockTime, Day, OpenDays, Week, is_in_week, week_of }
+import ./calendar { Day, OpenDays, Week, is_in_week, week_of }
 
 // No session is longer than a day, and no mandate asks for more than a week has.
 pub type SessionMinutes = Int where 1 <= it <= 24 * 60
 pub type WeeklyMinutes = Int where 0 <= it <= 7 * 24 * 60
 
-// `start` is none for a session that was stored before starts were recorded.
-pub data Session {
-  date: Day,
-  start: ClockTime? = none,
-  minutes: SessionMinutes,
-  makeup_for: Week? = none,
-}
-
+// A session that was given, so its minutes count toward a week.
+pub data Session { date: Day, minutes: SessionMinutes, makeup_for: Week? = none }
 pub Session is Row
 
 // Why a session was missed. A reason is either the child's or the district's.
@@ -162,55 +156,6 @@ pub fn Session.week(self) -> Week {
   claim if @makeup_for is some(named) { result == named } else { is_in_week(@date, result) }
 
   @makeup_for else week_of(@date)
-}
-
-pub fn ends_by_midnight(start: ClockTime, length: SessionMinutes) -> Bool {
-  start.minute + length <= calendar.minutes_in_day
-}
-
-spec fn Session.takes_up(self, day: Day, minute: Int) -> Bool {
-  @date == day and @start is some(start) and start.minute <= minute < start.minute + @minutes
-}
-
-// Whether this session would count again what `logged` already does.
-fn Session.repeats(self, logged: Session) -> Bool {
-  claim if @start is not none and logged.start is not none {
-    result == any minute: Int { @takes_up(@date, minute) and logged.takes_up(@date, minute) }
-  }
-
-  if @date != logged.date { return false }
-  if @start is some(ours) and logged.start is some(theirs) {
-    last_start = max(ours.minute, theirs.minute)
-    first_end = min(ours.minute + @minutes, theirs.minute + logged.minutes)
-
-    // If they share any minute, they share this one.
-    prove if last_start < first_end {
-      @takes_up(@date, last_start) and logged.takes_up(@date, last_start)
-    }
-
-    return last_start < first_end
-  }
-
-  // With no start to go by, only an identical makeup is taken for the same session.
-  @makeup_for is not none and @makeup_for == logged.makeup_for and @minutes == logged.minutes
-}
-
-pub fn is_already_logged(new: Session, logged: [Session]) -> Bool {
-  // Whichever weeks they count toward, a session that's let in has its minutes to itself.
-  claim if not result {
-    every day: Day, minute: Int {
-      if new.takes_up(day, minute) {
-        every other in logged { not other.takes_up(day, minute) }
-      }
-    }
-  }
-
-  // No session is turned away unless it repeats one.
-  claim if result {
-    any other in logged { new.repeats(other) }
-  }
-
-  logged.any(other => new.repeats(other))
 }
 
 pub type MakeupRefusal = week_not_over | no_shortfall

@@ -10,8 +10,9 @@ import ./access { MissedSessions, Therapist }
 import ./calendar { ClockTime, Day, Week }
 import ./inputs { Service }
 import ./ledger { Key }
-import ./minutes { Reason, Session, SessionMinutes, Standing }
+import ./minutes { Reason, SessionMinutes, Standing }
 import ./sessions
+import ./slots { Slot }
 
 pub fn add_routes(edit router: http.Router<Text>) {
   router.change("POST /missed-sessions", record_missed)
@@ -30,9 +31,9 @@ data NewMissed is Json {
 data Recorded is Json { id: Id<MissedSessions>, week: Week, balance: Standing }
 
 fn record_missed(staff: Therapist, edit tx: Tx, new: NewMissed) -> Created<Recorded> {
-  sessions.check_start(new.start, new.minutes)
-  planned = Session { date: new.date, start: new.start, minutes: new.minutes }
-  key = Key { student_id: new.student_id, service: new.service, week: planned.week() }
+  planned = Slot { date: new.date, start: new.start, minutes: new.minutes }
+  sessions.check_start(planned)
+  key = Key { student_id: new.student_id, service: new.service, week: calendar.week_of(new.date) }
   line = sessions.line_for_entry(edit tx, key, new.date)
 
   closed = tx.all<Day>("""

@@ -12,6 +12,7 @@ import ./inputs { Service }
 import ./ledger { Key, Line }
 import ./local_time
 import ./minutes { Balance, Session, SessionMinutes, Standing }
+import ./slots { Slot }
 
 pub fn add_routes(edit router: http.Router<Text>) {
   router.change("POST /sessions", log_session)
@@ -31,23 +32,18 @@ data NewSession is Json {
 data Logged is Json { id: Id<Sessions>, week: Week, balance: Standing }
 
 fn log_session(staff: Therapist, edit tx: Tx, new: NewSession) -> Created<Logged> {
-  check_start(new.start, new.minutes)
-  session = Session {
-    date: new.date,
-    start: new.start,
-    minutes: new.minutes,
-    makeup_for: new.makeup_for,
-  }
-
+  slot = Slot { date: new.date, start: new.start, minutes: new.minutes }
+  check_start(slot)
+  session = Session { date: new.date, minutes: new.minutes, makeup_for: new.makeup_for }
   key = Key { student_id: new.student_id, service: new.service, week: session.week() }
   line = line_for_entry(edit tx, key, session.date)
   if session.makeup_for is some(missed) { check_makeup(session.date, missed, line.balance) }
-  check_time_is_free(edit tx, key, session)
+  check_time_is_free(edit tx, key, slot, session.makeup_for)
 
   id = row.required(tx.execute_one<Id<Sessions>>("""
     insert into {access.sessions_to_change(staff)}
       (student_id, service, week, date, start, minutes, makeup_for, logged_by)
-    values ({key.student_id}, {key.service}, {key.week}, {session.date}, {session.start},
+    values ({key.student_id}, {key.service}, {key.week}, {session.date}, {slot.start},
       {session.minutes}, {session.makeup_for}, {access.account_id(staff)})
     returning id
     """))
@@ -55,8 +51,8 @@ fn log_session(staff: Therapist, edit tx: Tx, new: NewSession) -> Created<Logged
   Created(Logged { id, week: key.week, balance: ledger.settle_week(edit tx, key) })
 }
 
-pub fn check_start(start: ClockTime, length: SessionMinutes) {
-  fits = minutes.ends_by_midnight(start, length)
+pub fn check_start(slot: Slot) {
+  fits = slot.ends_by_midnight()
   inputs.check("start", fits, "is too late for the session to end by midnight")
 }
 
@@ -67,9 +63,9 @@ pub fn line_for_entry(edit tx: Tx, key: Key, date: Day) -> Line {
     else fail error.conflict("no mandate covers that student, service and week", code: "no_mandate")
 }
 
-pub fn check_time_is_free(edit tx: Tx, key: Key, session: Session) {
-  same_day = ledger.sessions_on(edit tx, key.student_id, key.service, session.date)
-  if minutes.is_already_logged(session, same_day) {
+pub fn check_time_is_free(edit tx: Tx, key: Key, slot: Slot, makeup_for: Week? = none) {
+  same_day = ledger.bookings_on(edit tx, key.student_id, key.service, slot.date)
+  if slots.is_already_logged(slot, makeup_for, same_day) {
     fail error.conflict("that time has already been logged", code: "already_logged")
   }
 }
