@@ -13,6 +13,7 @@ import server/http { SignedIn }
 import server/row_ids
 import server/tables
 import server/verbs { Caller, HasRole }
+import ./slots { Slot }
 
 // ## Callers
 
@@ -496,16 +497,14 @@ fn sessions_table(take rule: Filter) -> db_query.Table {
   )
 }
 
-// When a student was in a session, and which account logged it. `start` counts from midnight.
+// When a student was in a session, and which account logged it.
 pub data Attendance is Row {
   id: Int,
   student_id: Int,
   student_name: Text,
   account_id: Int,
   service: Text,
-  date: Date,
-  start: Int,
-  minutes: Int,
+  slot: Slot,
 }
 
 // It leaves out the sessions from before starts were recorded.
@@ -516,7 +515,7 @@ pub fn visible_attendance(viewer: Viewer) -> db_query.Query {
 fn attendance_table(take rule: Filter) -> db_query.Table {
   rows: sql.Rows<Attendance> = """
     select session.id, student_id, student.name as student_name, logged_by as account_id, service,
-      date, date_part('epoch', start)::bigint / 60 as start, minutes
+      date, start, minutes
     from {Sessions.rows()} join {Students.rows()} on student.id = session.student_id
     where start is not null
     """
@@ -529,7 +528,7 @@ fn attendance_table(take rule: Filter) -> db_query.Table {
       column("account_id", :int),
       column("service", :text),
       column("date", :date),
-      column("start", :int),
+      column("start", :text),  // There's no kind for a time of day, and no filter reads this.
       column("minutes", :int),
     ],
     rule,

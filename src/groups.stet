@@ -22,24 +22,24 @@ pub fn load(edit tx: Tx, viewer: Viewer, sessions: [SessionRow]) -> List<List<Gr
 // first one's start and the last one's end. So a large group is read once, and not for each member.
 fn load_nearby(edit tx: Tx, viewer: Viewer, session_ids: [Int]) -> Map<Date, List<Attendance>> {
   visible = access.visible_attendance(viewer).rows<Attendance>()
+
+  // A time of day would wrap around at midnight, so this compares the intervals since 00:00.
   rows = tx.all<Attendance>("""
     with span as (
-      select account_id, service, date, min(start) as first_start, max(start + minutes) as last_end
+      select account_id, service, date, min(start::interval) as first_start,
+        max(start::interval + minutes * interval '1 minute') as last_end
       from {visible} where id = any({session_ids}) group by account_id, service, date)
     select id, student_id, student_name, account_id, service, date, start, minutes
     from {visible} join span using (account_id, service, date)
-    where start < last_end and first_start < start + minutes
+    where start::interval < last_end
+      and first_start < start::interval + minutes * interval '1 minute'
     """)
-  rows.group_by(row => row.date)
-}
-
-spec fn is_during(session: Attendance, day: Date, minute: Int) -> Bool {
-  session.date == day and session.start <= minute < session.start + session.minutes
+  rows.group_by(row => row.slot.date)
 }
 
 spec fn have_a_minute_in_common(own: Attendance, other: Attendance) -> Bool {
   any minute: Int {
-    is_during(own, own.date, minute) and is_during(other, own.date, minute)
+    own.slot.takes_up(own.slot.date, minute) and other.slot.takes_up(own.slot.date, minute)
   }
 }
 
@@ -50,19 +50,10 @@ fn was_shared(own: Attendance, other: Attendance) -> Bool {
       and own.account_id == other.account_id
       and own.service == other.service)
 
-  last_start = max(own.start, other.start)
-  first_end = min(own.start + own.minutes, other.start + other.minutes)
-
-  // If they share any minute, they share this one.
-  prove if last_start < first_end {
-    is_during(own, own.date, last_start) and is_during(other, other.date, last_start)
-  }
-
-  last_start < first_end
+  own.slot.shares_a_minute(other.slot)
     and own.student_id != other.student_id
     and own.account_id == other.account_id
     and own.service == other.service
-    and own.date == other.date
 }
 
 // `others` may be in any order, and have any sessions, including `own`.
