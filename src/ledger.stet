@@ -3,7 +3,7 @@
 // again from the week's facts, in the transaction that changed them.
 import sql { Row }
 import server/db { Tx }
-import ./access
+import ./access { MissedSessions, Sessions }
 import ./calendar { Day, OpenDays, Week }
 import ./minutes { Accounted, Balance, MissedSession, Session, Standing, WeeklyMinutes }
 import ./slots { Booking }
@@ -38,8 +38,8 @@ pub fn bookings_on(edit tx: Tx, student_id: Int, service: Str, date: Day) -> Lis
 // Writes the line for each of these weeks, in place of any that it had, and returns them.
 pub fn settle(edit tx: Tx, weeks: [Terms]) -> List<Line> {
   closures = load_closures(edit tx, weeks)
-  sessions = load_sessions(edit tx, weeks)
-  missed = load_missed(edit tx, weeks)
+  sessions = load_entries<Session, Sessions>(edit tx, access.all_sessions(), weeks)
+  missed = load_entries<MissedSession, MissedSessions>(edit tx, access.all_missed(), weeks)
   lines = weeks.map(terms => {
     week = terms.key.week
     closed = closures.get((terms.school_id, week)) else []
@@ -100,33 +100,24 @@ fn load_closures(edit tx: Tx, weeks: [Terms]) -> Map<(Int, Week), List<Day>> {
   closed
 }
 
-data Counted is Row { key: Key, session: Session }
+data Keyed<Entry: Row> is Row { key: Key, entry: Entry }
 
-// Returns the sessions that count toward each week.
-fn load_sessions(edit tx: Tx, weeks: [Terms]) -> Map<Key, List<Session>> {
-  rows = tx.all<Counted>("select * from {access.all_sessions()} where {is_in(weeks)}")
-  var counted = Map<Key, List<Session>>()
-  for row in rows { counted.get_or_insert(row.key, []).push(row.session) }
-  counted
-}
-
-data Missed is Row { key: Key, session: MissedSession }
-
-// Returns the sessions that were missed in each week.
-fn load_missed(edit tx: Tx, weeks: [Terms]) -> Map<Key, List<MissedSession>> {
-  rows = tx.all<Missed>("select * from {access.all_missed()} where {is_in(weeks)}")
-  var missed = Map<Key, List<MissedSession>>()
-  for row in rows { missed.get_or_insert(row.key, []).push(row.session) }
-  missed
-}
-
-// The condition that a row belongs to one of these weeks.
-fn is_in(weeks: [Terms]) -> sql.Fragment<Key> {
+// Returns those of a table's sessions, given or missed, that count toward each week.
+fn load_entries<Entry: Row + Owned, Table: sql.Named>(
+  edit tx: Tx,
+  table: sql.Rows<Table>,
+  weeks: [Terms],
+) -> Map<Key, List<Entry>> {
   student_ids = weeks.map(terms => terms.key.student_id)
   services = weeks.map(terms => terms.key.service)
   mondays = weeks.map(terms => terms.key.week)
-  """
-    (student_id, service, week) in (
+  rows = tx.all<Keyed<Entry>>("""
+    select * from {table}
+    where (student_id, service, week) in (
       select * from unnest({student_ids}::bigint[], {services}::text[], {mondays}::date[]))
-    """
+    """)
+
+  var entries = Map<Key, List<Entry>>()
+  for row in take rows { entries.get_or_insert(row.key, []).push(row.entry) }
+  entries
 }

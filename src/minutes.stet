@@ -73,14 +73,14 @@ pub fn balance(week: Week, weekly: WeeklyMinutes, closures: [Day], sessions: [Se
   required = required_minutes(weekly, calendar.open_days(week, closures))
   delivered = sessions.sum(session => session.delivered_in(week))
   made_up = sessions.sum(session => session.made_up_for(week))
-  missed = max(required - delivered, 0)
-  credited = min(made_up, missed)
+  unmet = max(required - delivered, 0)
+  credited = min(made_up, unmet)
   Balance {
     required,
     delivered,
     credited,
     uncredited: made_up - credited,
-    shortfall: missed - credited,
+    shortfall: unmet - credited,
   }
 }
 
