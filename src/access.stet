@@ -268,15 +268,24 @@ pub fn missed_to_change(staff: Therapist) -> sql.Writable<MissedSessions, sql.Ev
   MissedSessions.rows().restrict_to("logged_by = {account_id(staff)}")
 }
 
-// ## Reports
+// ## The directory
 
-// The tables whose rows a report's filters name, for a route of any of the staff's ranks.
-pub fn filtered_by<rank>(
-  _: HasRole<Text, rank>,
-) -> (sql.Rows<Students>, sql.Rows<Schools>, sql.Rows<Services>) {
+// The tables whose rows a request can name.
+pub data Directory {
+  students: sql.Rows<Students>,
+  schools: sql.Rows<Schools>,
+  services: sql.Rows<Services>,
+}
+
+// This is for a route of any of the staff's ranks.
+pub fn directory<rank>(_: HasRole<Text, rank>) -> Directory {
   proved require rank >= therapist_rank
 
-  (Students.rows().read_only(), Schools.rows().read_only(), Services.rows().read_only())
+  Directory {
+    students: Students.rows().read_only(),
+    schools: Schools.rows().read_only(),
+    services: Services.rows().read_only(),
+  }
 }
 
 // ## The ledger

@@ -7,6 +7,7 @@ import server/http
 import server/verbs { Verbs }
 import ./access { Coordinator, Therapist }
 import ./calendar { Day }
+import ./directory
 import ./inputs { Paging }
 import ./ledger
 
@@ -23,8 +24,7 @@ fn list_closures(staff: Therapist, school_id: Int, paging: Paging) -> Page<Closu
 }
 
 fn add_closure(coordinator: Coordinator, edit tx: Tx, school_id: Int, day: Day) {
-  schools = access.schools_to_change(coordinator)
-  _ = error.found(tx.one<Int>("select id from {schools} where id = {school_id}"))
+  directory.require_school(coordinator, edit tx, school_id)
   error.check(day.weekday() <= 5, "only Monday to Friday are school days", code: "weekend")
 
   tx.execute("""

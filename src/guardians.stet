@@ -1,6 +1,5 @@
 // Coordinators say who a child's parents are, by email address. A child may have several parents,
 // and a parent several children.
-import error
 import json { Json }
 import sql { Row }
 import server/db { Page, Tx }
@@ -9,6 +8,7 @@ import server/row
 import server/row_ids { Id }
 import server/verbs { Verbs }
 import ./access { Coordinator, Parents }
+import ./directory
 import ./inputs { Paging }
 
 pub fn add_routes(edit router: http.Router<Text>) {
@@ -36,8 +36,7 @@ fn add_parent(
   new: NewParent,
 ) -> Created<Parent> {
   email = inputs.email(new.email)
-  students = access.students_to_change(coordinator)
-  _ = error.found(tx.one<Int>("select id from {students} where id = {student_id}"))
+  directory.require_student(coordinator, edit tx, student_id)
 
   parents = access.parents(coordinator)
   tx.execute("insert into {parents} (email) values ({email}) on conflict (email) do nothing")

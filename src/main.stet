@@ -53,7 +53,7 @@ claim never uses tables.Shared.rows except [
   access.mandates_to_change,
   access.sessions_to_change,
   access.missed_to_change,
-  access.filtered_by,
+  access.directory,
   closures.add_closure,
   closures.remove_closure,
   mandates.add_mandate,

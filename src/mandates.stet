@@ -11,6 +11,7 @@ import server/row_ids { Id }
 import server/verbs { Verbs }
 import ./access { Coordinator, Mandates, Therapist }
 import ./calendar { Week }
+import ./directory
 import ./inputs { Paging, Service }
 import ./ledger { Key, Terms }
 import ./minutes { WeeklyMinutes }
@@ -53,7 +54,9 @@ fn add_mandate(
   new: NewMandate,
 ) -> Created<Mandate> {
   check_span(new)
-  check_names(coordinator, edit tx, student_id, new)
+  directory.require_student(coordinator, edit tx, student_id)
+  named = directory.Fields { school_id: new.school_id, service: new.service }
+  directory.check_fields(coordinator, named, lookup => tx.one<Int>(lookup))
 
   added = row.required(tx.execute_one<Mandate>("""
     insert into {access.mandates_to_change(coordinator)}
@@ -77,17 +80,4 @@ fn check_span(new: NewMandate) {
   days = time.days_between(new.first_week, new.last_week)
   error.check(days >= 0, "last_week is before first_week", code: "bad_span")
   error.check(days < max_weeks * 7, "a mandate can cover at most ten years", code: "bad_span")
-}
-
-fn check_names(coordinator: Coordinator, edit tx: Tx, student_id: Int, new: NewMandate) {
-  students = access.students_to_change(coordinator)
-  _ = error.found(tx.one<Int>("select id from {students} where id = {student_id}"))
-
-  schools = access.schools_to_change(coordinator)
-  school = tx.one<Int>("select id from {schools} where id = {new.school_id}")
-  _ = error.check_field("school_id", school, "isn't a school")
-
-  services = access.services_to_change(coordinator)
-  service = tx.one<Text>("select name from {services} where name = {new.service}")
-  _ = error.check_field("service", service, "isn't a service")
 }

@@ -1,6 +1,5 @@
 // The weeks that have ended and are still short, for coordinators and the state report.
 import csv
-import error
 import filters
 import server/db { Page }
 import server/db_query
@@ -9,6 +8,7 @@ import server/sheets
 import server/verbs { HasRole, Verbs }
 import ./access { Coordinator, WeekRow }
 import ./calendar { Week, week_of }
+import ./directory
 import ./inputs { Paging }
 import ./local_time
 import ./progress { Search }
@@ -44,21 +44,13 @@ fn check_search<rank>(staff: HasRole<Text, rank>, search: Search, this_week: Wee
     inputs.check("from", week_of(first) < this_week, "is in a week that hasn't ended")
   }
 
-  (students, schools, services) = access.filtered_by(staff)
-  if search.student_id is some(id) {
-    student = db.one<Int>("select id from {students} where id = {id}")
-    _ = error.check_field("student_id", student, "isn't a student")
+  named = directory.Fields {
+    student_id: search.student_id,
+    school_id: search.school_id,
+    service: search.service,
   }
 
-  if search.school_id is some(id) {
-    school = db.one<Int>("select id from {schools} where id = {id}")
-    _ = error.check_field("school_id", school, "isn't a school")
-  }
-
-  if search.service is some(name) {
-    service = db.one<Text>("select name from {services} where name = {name}")
-    _ = error.check_field("service", service, "isn't a service")
-  }
+  directory.check_fields(staff, named, lookup => db.one<Int>(lookup))
 }
 
 fn list_shortfalls(
