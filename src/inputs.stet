@@ -2,9 +2,7 @@
 import error
 import smtp
 import unicode
-import url
 import server/account
-import server/http
 import server/owned
 
 pub type Name = Text
@@ -34,19 +32,9 @@ pub type Service = Text
 // A list's `after` and `limit`, from the query string.
 pub type Paging = owned.Wanted<200>
 
-pub const paging_names: List<Text> = ["after", "limit"]
-
 // Fails with 400, and names the field, unless `is_ok`.
 pub fn check(field: Str, is_ok: Bool, take message: error.Sentence) {
   if not is_ok { fail error.with_field(error.bad_request(message), field) }
-}
-
-// The library skips a name in the query string that the route doesn't take. This refuses it.
-pub fn check_query_names(request: http.Request, taken: [Text]) {
-  (_, query) = request.target().cut('?')
-  for param in url.parse_query(query else "") {
-    check(param.name, taken.has(param.name), "isn't a name that this route takes")
-  }
 }
 
 // Returns the address in lower case, which is how it's stored, and how its codes are checked.

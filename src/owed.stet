@@ -8,7 +8,7 @@ import server/verbs { Verbs }
 import ./access { Therapist, WeekRow }
 import ./inputs { Paging }
 import ./progress { Search }
-import ./shortfalls
+import ./reports
 
 pub fn add_routes(edit router: http.Router<Text>) { router.read("GET /owed", list_owed) }
 
@@ -39,8 +39,7 @@ fn list_owed(
   search: Search,
   paging: Paging,
 ) -> Page<Item> {
-  inputs.check_query_names(request, progress.search_names + inputs.paging_names)
-  weeks = shortfalls.ended_weeks_with("owed", staff, search).rows<WeekRow>()
+  weeks = reports.ended_weeks_with(:owed, staff, request, search, paging).rows<WeekRow>()
   db.snapshot(tx => load_page(edit tx, weeks, paging))
 }
 

@@ -28,9 +28,6 @@ pub data Search is http.Query {
   to: Day? = none,
 }
 
-// The reports refuse any name that isn't listed here, so this has to have just Search's fields.
-pub const search_names: List<Text> = ["student_id", "school_id", "service", "from", "to"]
-
 pub fn Search.and_also(self, take condition: Filter) -> Filter {
   var all: List<Filter> = [condition]
   if @student_id is some(id) { all.push(filters.compare("student_id", :equal, :int(id))) }

@@ -8,6 +8,12 @@ import ./district {
 
 with scenarios, Keys, KeyChecks = fake_keys()
 
+// Paging is the library's record, so a name that it gained would no longer be refused.
+test "a report's names are just those that README.md gives" {
+  expect query_names<Search> == ["student_id", "school_id", "service", "from", "to"]
+  expect query_names<inputs.Paging> == ["after", "limit"]
+}
+
 // Returns each week that a report names.
 fn reported_weeks(path: Str, query: Str) -> Text {
   report = admin().get("{path}?{query}")

@@ -1,17 +1,13 @@
 // The weeks that have ended and are still short, for coordinators and the state report.
 import csv
-import filters
 import server/db { Page }
-import server/db_query
 import server/http
 import server/sheets
-import server/verbs { HasRole, Verbs }
+import server/verbs { Verbs }
 import ./access { Coordinator, WeekRow }
-import ./calendar { Week, week_of }
-import ./directory
 import ./inputs { Paging }
-import ./local_time
 import ./progress { Search }
+import ./reports
 
 pub fn add_routes(edit router: http.Router<Text>) {
   router.read("GET /shortfalls", list_shortfalls)
@@ -20,47 +16,14 @@ pub fn add_routes(edit router: http.Router<Text>) {
   })
 }
 
-// The weeks of a search that have ended with that figure above zero.
-pub fn ended_weeks_with<rank>(
-  figure: Str,
-  staff: HasRole<Text, rank>,
-  search: Search,
-) -> db_query.Query {
-  this_week = local_time.this_week()
-  check_search(staff, search, this_week)
-  has_ended = filters.compare("week", :less, :date(this_week))
-  has_some = filters.compare(figure, :greater, :int(0))
-  access.district_weeks(staff, search.and_also(:all_of([has_ended, has_some])))
-}
-
-// An empty report reads as full compliance, so a filter that couldn't match anything is refused.
-// What these find is never deleted, so they needn't share a snapshot with the report.
-fn check_search<rank>(staff: HasRole<Text, rank>, search: Search, this_week: Week) {
-  if search.from is some(first) and search.to is some(last) {
-    inputs.check("from", week_of(first) <= week_of(last), "is in a later week than `to`")
-  }
-
-  if search.from is some(first) {
-    inputs.check("from", week_of(first) < this_week, "is in a week that hasn't ended")
-  }
-
-  named = directory.Fields {
-    student_id: search.student_id,
-    school_id: search.school_id,
-    service: search.service,
-  }
-
-  directory.check_fields(staff, named, lookup => db.one<Int>(lookup))
-}
-
 fn list_shortfalls(
   coordinator: Coordinator,
   request: http.Request,
   search: Search,
   paging: Paging,
 ) -> Page<WeekRow> {
-  inputs.check_query_names(request, progress.search_names + inputs.paging_names)
-  ended_weeks_with("shortfall", coordinator, search).page<WeekRow>(paging.page())
+  query = reports.ended_weeks_with(:shortfall, coordinator, request, search, paging)
+  query.page<WeekRow>(paging.page())
 }
 
 // A Bool in a query would take other spellings too, such as 1.
@@ -77,9 +40,8 @@ fn download_shortfalls(
   search: Search,
   extras: Extras,
 ) -> http.Response {
-  inputs.check_query_names(request, progress.search_names + ["reasons"])
   has_reasons = extras.reasons == some("true")
-  query = ended_weeks_with("shortfall", coordinator, search)
+  query = reports.ended_weeks_with(:shortfall, coordinator, request, search, extras)
 
   var sheet = csv.Writer.for_people(',')
   var headings: List<Text> = [
