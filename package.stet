@@ -6,7 +6,7 @@ limits src/main.stet
   may connect to $DATABASE_URL, $SMTP
   may read /etc/localtime, /usr/share/zoneinfo
 
-  // One file says which rows a statement can reach.
+  // One module says which rows a statement can reach.
   only src/access may use server/tables
   only src/ledger may use src/access.whole_ledger, src/access.all_closures, src/access.all_sessions
   only src/ledger may use src/access.all_missed

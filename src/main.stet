@@ -1,5 +1,5 @@
 // A school district's ledger of therapy minutes. NOTES.md lists the rules that must always hold.
-// database.stet has the tables, and access.stet says who may reach which rows.
+// database.stet has the tables, and access.stet and its parts say who may reach which rows.
 
 import cores
 import keys
