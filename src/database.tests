@@ -1,26 +1,26 @@
 // No route should ever break one of the database's own checks, so these send it plain statements.
 import keys { KeyChecks }
 import sql
-import server/scenarios { TestClient, anonymous, becomes_true, checkpoint, kill, start }
+import server/scenarios
 import server/test_db
-import ./access { Role }
 import ./district {
-  admin, bad_field, close, confirmed_parent, conflict, enroll, enroll_with_mandate, fake_keys,
-  figures, grouped, hire, listed, log, mailed_code, mandate, miss, open_school, send_code, weekly,
-  with_old_database, with_server, with_token,
+  admin, close, enroll, enroll_with_mandate, fake_keys, figures, log, mandate, miss, open_school,
+  weekly, with_server,
 }
 
 with scenarios, Keys, KeyChecks = fake_keys()
 
-// Sends the writes in one transaction. Returns why it was refused, or "" if it was committed.
-fn refusal(writes: [Sql]) -> Text {
+// Sends the writes in one transaction, which fails if the database refuses it.
+pub fn commit(writes: [Sql]) {
   with db.Pool = db.new_pool(), db.Db = test_db.of_scene() {
-    db.transaction(tx => for write in writes { tx.execute(db.unchecked(write)) }) catch e {
-      return "{e.detail()}"
-    }
+    db.transaction(tx => for write in writes { tx.execute(db.unchecked(write)) })
   }
+}
 
-  ""
+// The database has to refuse the writes. Returns why it did.
+pub fn refusal(writes: [Sql]) -> Text {
+  commit(writes) catch e { return "{e.detail()}" }
+  panic("the database accepted those writes")
 }
 
 // Each write has to be refused, by the rule that's named beside it.
@@ -129,7 +129,7 @@ test "the database refuses a session that runs past midnight, or starts within a
       ("update session set start = '24:00'", "session_fits_in_its_day"),
       ("update session set start = '09:00:30'", "session_fits_in_its_day"),
     ])
-    expect refusal(["update session set start = '23:30'"]) == ""
+    commit(["update session set start = '23:30'"])
   })
 }
 
@@ -195,9 +195,9 @@ test "the database refuses a new missed session that's longer than its own week'
     expect refusal([
       "insert into missed_session values (1, 1, 'speech', '2027-02-03', '09:00', 61, 'school_event', '2027-02-01', 1)",
     ]).contains("new_missed_fits_its_mandate")
-    expect refusal([
+    commit([
       "insert into missed_session values (1, 1, 'speech', '2027-02-03', '09:00', 60, 'school_event', '2027-02-01', 1)",
-    ]) == ""
+    ])
   })
 }
 
@@ -226,305 +226,5 @@ test "the database refuses a week whose reasons disagree with its missed session
     }
 
     expect figures() == "60/40/20/20 60/0/60/20 48/10/38/38 60/0/60/60"
-  })
-}
-
-// ## Upgrading
-
-fn upgrade() {
-  start([])
-  expect becomes_true(20s, () => anonymous().get("/healthz").end is :status(200))
-}
-
-// The first release had this many, and none that tied the ledger to the mandates.
-const first_release_steps = 20
-
-const first_release_rows: List<Sql> = [
-  "insert into school values (1, 'Elm')",
-  "insert into student values (1, '1001', 'Ann')",
-  """
-    insert into mandate values
-      (1, 1, 'speech', 1, 60, '2027-02-01', '2027-02-08', 1),
-      (2, 1, 'speech', 1, 30, '2027-02-08', '2027-02-08', 1)
-    """,
-  """
-    insert into ledger values
-      (1, 'speech', '2027-02-01', 1, 60, 5, 60, 0, 0, 0, 60),
-      (1, 'speech', '2027-02-08', 1, 30, 5, 30, 0, 0, 0, 30)
-    """,
-]
-
-test "a sound ledger from the first release is served as it was" {
-  with_old_database(first_release_steps, first_release_rows, () => {
-    upgrade()
-    expect weekly(1, "shortfall") == "60 30"
-    expect refusal(["delete from ledger"]).contains("mandate_has_every_week")
-  })
-}
-
-test "the server won't start on a ledger in which a shortfall has already been hidden" {
-  damages: List<(Sql, Str)> = [
-    ("update ledger set credited = required, uncredited = -required, shortfall = 0", "uncredited"),
-    ("update ledger set weekly_minutes = 0, required = 0, shortfall = 0", "latest_mandate"),
-    ("delete from ledger", "mandate_has_every_week"),
-  ]
-  (damage, rule) = each(damages)
-  with_old_database(first_release_steps, first_release_rows + [damage], () => {
-    since = checkpoint()
-    start([])
-    expect becomes_true(20s, () => since.exit_codes() == [2])
-    expect since.log_lines().any(line => line.contains(rule))
-  })
-}
-
-// The last release in which sessions had no starts had this many.
-const steps_before_starts = 27
-
-// The database checks its rules after each statement, so one adds the rows that depend on each
-// other.
-const rows_before_starts: List<Sql> = [
-  "insert into school values (1, 'Elm')",
-  "insert into student values (1, '1001', 'Ann')",
-  """
-    with plan as (insert into mandate values (1, 1, 'speech', 1, 60, '2026-09-07', '2026-09-21', 1)),
-      weeks as (insert into ledger values
-        (1, 'speech', '2026-09-07', 1, 60, 5, 60, 0, 15, 0, 45),
-        (1, 'speech', '2026-09-14', 1, 60, 5, 60, 60, 0, 0, 0),
-        (1, 'speech', '2026-09-21', 1, 60, 5, 60, 0, 0, 0, 60))
-    insert into session (student_id, service, date, minutes, makeup_for, week, logged_by) values
-      (1, 'speech', '2026-09-15', 30, null, '2026-09-14', 1),
-      (1, 'speech', '2026-09-15', 30, null, '2026-09-14', 1),
-      (1, 'speech', '2026-09-22', 15, '2026-09-07', '2026-09-07', 1)
-    """,
-]
-
-test "sessions from before starts still count and overlap nothing, but a makeup can't be repeated" {
-  with_old_database(steps_before_starts, rows_before_starts, () => {
-    upgrade()
-    stored = admin().get("/sessions")
-    expect stored.int_at("items.size") == 3
-    for at in 0..3 { expect stored.json_at("items.{at}.start") == "null" }
-    expect weekly(1, "delivered") == "0 60 0" and weekly(1, "credited") == "15 0 0"
-    expect weekly(1, "shortfall") == "45 0 60"
-
-    repeat = log(admin(), 1, "2026-09-22", 15, makeup_for: "2026-09-07")
-    expect conflict(repeat) == "already_logged"
-    expect log(admin(), 1, "2026-09-15", 30).status() == 201
-    expect weekly(1, "delivered") == "0 90 0"
-
-    // Each of these differs from the stored makeup in one way.
-    expect log(admin(), 1, "2026-09-22", 14, makeup_for: "2026-09-07").status() == 201
-    expect log(admin(), 1, "2026-09-23", 15, makeup_for: "2026-09-07").status() == 201
-    expect log(admin(), 1, "2026-09-22", 15, start: "00:00").status() == 201
-
-    expect admin().delete("/sessions/3").status() == 204
-    expect log(admin(), 1, "2026-09-22", 15, makeup_for: "2026-09-07", start: "10:00").status()
-      == 201
-    expect weekly(1, "credited") == "44 0 0"
-  })
-}
-
-test "a stored number or school with a stray space is kept, and the number can be corrected" {
-  strays: List<Sql> = ["update student set number = '1001 '", "update school set name = ' Elm'"]
-  with_old_database(steps_before_starts, rows_before_starts + strays, () => {
-    upgrade()
-    expect admin().get("/students").text_at("items.0.number") == "1001 "
-    expect admin().get("/schools").text_at("items.0.name") == " Elm"
-    expect admin().get("/shortfalls.csv").body.contains(" Elm")
-
-    expect admin().put("/students/1", `{"number":"1001","name":"Ann"}`).status() == 200
-    expect weekly(1, "student_number") == "1001 1001 1001"
-  })
-}
-
-// The last release that had no missed sessions had this many.
-const steps_before_reasons = 33
-
-const rows_before_reasons: List<Sql> = [
-  "insert into school values (1, 'Elm')",
-  "insert into student values (1, '1001', 'Ann')",
-  """
-    with plan as (insert into mandate values (1, 1, 'speech', 1, 60, '2026-09-07', '2026-09-21', 1)),
-      weeks as (insert into ledger values
-        (1, 'speech', '2026-09-07', 1, 60, 5, 60, 30, 10, 0, 20),
-        (1, 'speech', '2026-09-14', 1, 60, 5, 60, 0, 0, 0, 60),
-        (1, 'speech', '2026-09-21', 1, 60, 5, 60, 0, 0, 0, 60))
-    insert into session (student_id, service, date, start, minutes, makeup_for, week, logged_by)
-    values
-      (1, 'speech', '2026-09-08', '09:00', 30, null, '2026-09-07', 1),
-      (1, 'speech', '2026-09-15', '09:00', 10, '2026-09-07', '2026-09-07', 1)
-    """,
-]
-
-test "a shortfall from before reasons were recorded is owed and unexplained, and reported as it was" {
-  with_old_database(steps_before_reasons, rows_before_reasons, () => {
-    upgrade()
-    expect figures() == "20/0/20/20 60/0/60/60 60/0/60/60"
-    expect admin().get("/shortfalls.csv").body
-      == "\u{feff}week,school,student_number,student_name,service,weekly_minutes,open_days,"
-        + "required,delivered,credited,shortfall\r\n"
-        + "2026-09-07,Elm,1001,Ann,speech,60,5,60,30,10,20\r\n"
-        + "2026-09-14,Elm,1001,Ann,speech,60,5,60,0,0,60\r\n"
-        + "2026-09-21,Elm,1001,Ann,speech,60,5,60,0,0,60\r\n"
-
-    owed = admin().get("/owed")
-    expect listed(owed, "service") == "speech" and listed(owed, "owed") == "140"
-
-    expect miss(admin(), 1, "2026-09-15").text_at("code") == "already_logged"
-    expect miss(admin(), 1, "2026-09-10").status() == 201
-    expect figures() == "20/20/0/0 60/0/60/60 60/0/60/60"
-  })
-}
-
-test "a missed session overlaps no session from before starts" {
-  with_old_database(steps_before_starts, rows_before_starts, () => {
-    upgrade()
-    expect miss(admin(), 1, "2026-09-15").status() == 201
-    expect miss(admin(), 1, "2026-09-22", minutes: 15).status() == 201
-  })
-}
-
-// The last release that didn't show groups had this many.
-const steps_before_groups = 41
-
-// Cy's session is from before starts were recorded.
-const rows_before_groups: List<Sql> = [
-  "insert into school values (1, 'Elm')",
-  "insert into student values (1, '1001', 'Ann'), (2, '1002', 'Ben'), (3, '1003', 'Cy')",
-  """
-    with plan as (
-        insert into mandate select id, id, 'speech', 1, 60, '2026-09-14', '2026-09-14', 1 from student),
-      weeks as (
-        insert into ledger select id, 'speech', '2026-09-14', 1, 60, 5, 60, 30, 0, 0, 30 from student)
-    insert into session (student_id, service, date, start, minutes, week, logged_by) values
-      (1, 'speech', '2026-09-15', '09:00', 30, '2026-09-14', 1),
-      (2, 'speech', '2026-09-15', '09:00', 30, '2026-09-14', 1),
-      (3, 'speech', '2026-09-15', null, 30, '2026-09-14', 1)
-    """,
-]
-
-test "sessions that were already stored are grouped if they have starts, and reported as they were" {
-  with_old_database(steps_before_groups, rows_before_groups, () => {
-    upgrade()
-    expect grouped(admin().get("/sessions")) == "[Ben] [Ann] []"
-    expect grouped(admin().get("/sessions?student_id=3")) == "[]"
-    expect admin().get("/shortfalls.csv").body
-      == "\u{feff}week,school,student_number,student_name,service,weekly_minutes,open_days,"
-        + "required,delivered,credited,shortfall\r\n"
-        + "2026-09-14,Elm,1001,Ann,speech,60,5,60,30,0,30\r\n"
-        + "2026-09-14,Elm,1002,Ben,speech,60,5,60,30,0,30\r\n"
-        + "2026-09-14,Elm,1003,Cy,speech,60,5,60,30,0,30\r\n"
-  })
-}
-
-// The last release that took a missed session of any length had this many.
-const steps_before_limits = 42
-
-// Ann's whole Tuesday is recorded as an absence.
-const rows_before_limits: List<Sql> = [
-  "insert into school values (1, 'Elm')",
-  "insert into student values (1, '1001', 'Ann')",
-  """
-    with plan as (insert into mandate values (1, 1, 'speech', 1, 60, '2026-09-07', '2026-09-07', 1)),
-      weeks as (insert into ledger values (1, 'speech', '2026-09-07', 1, 60, 5, 60, 0, 0, 0, 60, 60))
-    insert into missed_session (student_id, service, date, start, minutes, reason, week, logged_by)
-    values (1, 'speech', '2026-09-08', '08:30', 390, 'student_absent', '2026-09-07', 1)
-    """,
-]
-
-test "a stored absence that's longer than its mandate counts as it did, until it's removed" {
-  with_old_database(steps_before_limits, rows_before_limits, () => {
-    upgrade()
-    expect listed(admin().get("/missed-sessions"), "minutes") == "390"
-    expect figures() == "60/60/0/0"
-    expect miss(admin(), 1, "2026-09-10", "therapist_absent").status() == 201
-    expect figures() == "60/60/0/0"
-
-    expect admin().delete("/missed-sessions/1").status() == 204
-    expect figures() == "60/0/60/30"
-  })
-}
-
-test "a stored number that would now be refused is reported as it was, until it's corrected" {
-  pasted: Sql = "update student set number = '''007'"
-  with_old_database(steps_before_limits, rows_before_limits + [pasted], () => {
-    upgrade()
-    expect admin().get("/shortfalls.csv").body
-      == "\u{feff}week,school,student_number,student_name,service,weekly_minutes,open_days,"
-        + "required,delivered,credited,shortfall\r\n"
-        + `"2026-09-07","Elm","''007","Ann","speech","60","5","60","0","0","60"`
-        + "\r\n"
-
-    expect bad_field(admin().put("/students/1", `{"number":"'007","name":"Ann Lee"}`)) == "number"
-    expect admin().put("/students/1", `{"number":"007","name":"Ann"}`).status() == 200
-    expect admin().get("/shortfalls.csv").body.contains("\n2026-09-07,Elm,007,Ann,")
-  })
-}
-
-// ## Restoring
-// The database as it stands is the backup. test/school-year.py makes and restores a real one.
-
-const mark_as_copy: Sql = "update st_origin set is_copy = true"
-
-fn statuses(clients: [TestClient]) -> List<Int> {
-  clients.map(client => client.get("/students").status())
-}
-
-test "the first start on a marked copy ends every token but the admin's, and no other start does" {
-  with_server(() => {
-    ann = enroll_with_mandate("ann")
-    staff = Role.all.map(role => hire(role.name, role.name))
-    holders = staff + [confirmed_parent(ann, "pat"), confirmed_parent(ann, "sam")]
-    (report, unused_code) = (admin().get("/shortfalls.csv").body, mailed_code("pat@example.com"))
-    kill()
-    start([])
-    expect statuses(holders).all(status => status == 200)
-
-    kill()
-    expect refusal([mark_as_copy]) == ""
-    start([])
-    expect statuses(holders).all(status => status == 401)
-    expect send_code("pat@example.com", unused_code).text_at("code") == "bad_code"
-    expect admin().get("/shortfalls.csv").body == report
-
-    renewed = [
-      with_token("tess", admin().post("/accounts/2/token", "").text_at("token")),
-      with_token(
-        "pat",
-        send_code("pat@example.com", mailed_code("pat@example.com")).text_at("token"),
-      ),
-    ]
-    expect statuses(renewed) == [200, 200]
-    kill()
-    start([])
-    expect statuses(renewed) == [200, 200] and statuses(holders).all(status => status == 401)
-  })
-}
-
-// Each token is its holder's name.
-const old_tokens: List<Sql> = [
-  """
-    insert into account (name, role, token_hash)
-    values ('tess', 'therapist', sha256('tess')), ('cora', 'coordinator', sha256('cora'))
-    """,
-  "insert into parent values (1, 'pat@example.com')",
-  "insert into guardian values (1, 1)",
-  "insert into parent_token values (sha256('pat'), 1, now() + interval '30 days')",
-]
-
-fn old_holders() -> List<TestClient> { ["pat", "tess", "cora"].map(name => with_token(name, name)) }
-
-test "an upgrade signs nobody out" {
-  with_old_database(steps_before_limits, rows_before_limits + old_tokens, () => {
-    upgrade()
-    expect statuses(old_holders()) == [200, 200, 200]
-  })
-}
-
-test "a marked copy of an older release's database loses its tokens too" {
-  with_old_database(steps_before_limits, rows_before_limits + old_tokens + [mark_as_copy], () => {
-    upgrade()
-    expect statuses(old_holders()) == [401, 401, 401]
-    expect figures() == "60/60/0/0"
   })
 }
