@@ -20,7 +20,6 @@ type WeekNumber = Int where 0 <= it <= 4
 type DayNumber = Int where 0 <= it <= 34
 type MinuteNumber = Int where 0 <= it < 1440
 type FewMinutes = Int where 1 <= it <= 90
-type ReasonNumber = Int where 0 <= it <= 3
 type FewWeekly = Int where 0 <= it <= 90
 
 // A student's, a parent's or a school's id is one more than its position.
@@ -29,10 +28,13 @@ const parent_names: List<Text> = ["pat", "sam"]
 const school_names: List<Text> = ["Elm", "Oak"]
 const service_names: List<Text> = ["occupational", "speech"]
 
-// The first two are the child's, and the others the district's.
-const reason_names: List<Text> = [
-  "student_absent", "student_refused", "therapist_absent", "school_event",
-]
+// This is the model's own table, so that a slip in the server's can't change both.
+table Reason       | is_childs: Bool {
+  student_absent   | true
+  student_refused  | true
+  therapist_absent | false
+  school_event     | false
+}
 
 data Care { student: Which, service: Which }
 data Plan { care: Care, school: Which, weekly: FewWeekly, ends: (WeekNumber, WeekNumber) }
@@ -51,7 +53,7 @@ data Miss {
   day: DayNumber,
   start: MinuteNumber = 540,
   minutes: FewMinutes,
-  reason: ReasonNumber,
+  reason: Reason,
 }
 
 data DayOff { school: Which, day: DayNumber }
@@ -204,7 +206,7 @@ fn Model.week(self, care: Care, week: Int) -> SeenWeek? {
   misses = @misses
     .map(((_, missed)) => missed)
     .filter(it => it.care == care and it.day / 7 == week and @is_open(plan.school, it.day))
-  excused = min(misses.filter(it => it.reason < 2).sum(it => it.minutes), shortfall)
+  excused = min(misses.filter(it => it.reason.is_childs).sum(it => it.minutes), shortfall)
   owed = shortfall - excused
 
   SeenWeek {
@@ -224,7 +226,7 @@ fn Model.week(self, care: Care, week: Int) -> SeenWeek? {
     shortfall,
     excused,
     owed,
-    unexplained: max(owed - misses.filter(it => it.reason >= 2).sum(it => it.minutes), 0),
+    unexplained: max(owed - misses.filter(it => not it.reason.is_childs).sum(it => it.minutes), 0),
   }
 }
 
@@ -330,7 +332,7 @@ fn Model.miss_refusal(self, missed: Miss) -> Text? {
 }
 
 fn Model.record(edit self, missed: Miss) {
-  (reason, service) = (reason_names[missed.reason], service_names[missed.care.service])
+  (reason, service) = (missed.reason.name, service_names[missed.care.service])
   (date, at) = (date_of(missed.day), time_of(missed.start))
   report = admin().get("/shortfalls.csv")
   reply = miss(admin(), missed.care.student + 1, date, reason, missed.minutes, service, at)
@@ -463,7 +465,7 @@ fn Model.missed(self, choice: Choice) -> List<SeenMiss> {
       date: date_of(missed.day),
       start: time_of(missed.start),
       minutes: missed.minutes,
-      reason: reason_names[missed.reason],
+      reason: missed.reason.name,
     })
 }
 
@@ -624,7 +626,7 @@ test "a session is refused just if one of its minutes has been counted" (visits:
 }
 
 // The same, where each entry that has a reason is a missed session.
-type LateEntries = List<(LateVisit, ReasonNumber?)> where 8 <= it.size <= 16
+type LateEntries = List<(LateVisit, Reason?)> where 8 <= it.size <= 16
 
 test "no minute is shared by sessions that were given or missed" (entries: LateEntries) {
   set_time_limit(5m)
@@ -664,7 +666,7 @@ type Hour = Int where 8 <= it <= 15
 type PartOfHour = Int where 1 <= it <= 40
 
 type WeekEvent =
-  | miss(Weekday, Hour, PartOfHour, ReasonNumber)
+  | miss(Weekday, Hour, PartOfHour, Reason)
   | give(Weekday, Hour, PartOfHour)
   | make_up(Hour, PartOfHour)
   | toggle(Which, Weekday)
@@ -689,7 +691,7 @@ fn WeekEvent.action(self) -> Action {
 
 test "what's excused, owed and unexplained follows the week as it stands" (events: WeekEvents) {
   set_time_limit(5m)
-  first: List<WeekEvent> = [:miss(0, 8, 20, 1), :miss(1, 8, 20, 2)]
+  first: List<WeekEvent> = [:miss(0, 8, 20, :student_refused), :miss(1, 8, 20, :therapist_absent)]
   play((first + events).map(event => event.action()))
 }
 
@@ -741,8 +743,8 @@ test "the ledger agrees with the model as parents gain and lose children" {
   play([
     :visit(Visit { care: ann_speech, day: 0, minutes: 10 }),
     :visit(Visit { care: bo_speech, day: 7, minutes: 20 }),
-    :miss(Miss { care: ann_speech, day: 2, minutes: 10, reason: 0 }),
-    :miss(Miss { care: bo_occupational, day: 8, minutes: 20, reason: 3 }),
+    :miss(Miss { care: ann_speech, day: 2, minutes: 10, reason: :student_absent }),
+    :miss(Miss { care: bo_occupational, day: 8, minutes: 20, reason: :school_event }),
     :relink(Link { parent: 0, student: 0 }),
     :search(Choice { student: 1 }),
     :relink(Link { parent: 1, student: 0 }),
