@@ -175,63 +175,100 @@ def serving():
         server.wait()
 
 
-def run_the_year():
-    school = call("POST", "/schools", {"name": "Elm"})["id"]
-    students = timed("mandates", lambda: in_parallel(lambda n: enroll(school, n), range(STUDENTS)))
+# The first week needs 26 minutes and got 20, the second was made up, and the rest got none.
+SHORT_PER_CHILD = 6 + 32 * (WEEKS - 2)
+
+
+def check_the_report_has_every_short_week(school, students):
     timed("sessions", lambda: in_parallel(give_therapy, students))
     timed("closure", lambda: call("PUT", f"/schools/{school}/closures/{day(0, 4)}"))
-
-    # The first week needs 26 minutes and got 20, the second was made up, and the rest got none.
     rows = report("service=speech")
     assert len(rows) == STUDENTS * (WEEKS - 1), len(rows)
-    assert sum(int(row["shortfall"]) for row in rows) == STUDENTS * (6 + 32 * (WEEKS - 2))
+    assert sum(int(row["shortfall"]) for row in rows) == STUDENTS * SHORT_PER_CHILD
 
-    # Reasons leave the report as it was, and 20 of each child's minutes are no longer owed.
+
+def check_reasons_lower_what_is_owed_but_not_the_report(students):
+    before = report("service=speech")
     timed("missed sessions", lambda: in_parallel(miss_therapy, students))
-    assert report("service=speech") == rows
+    assert report("service=speech") == before
+
+    # Of each child's minutes, 20 are now excused, and 20 more are explained.
+    total = SHORT_PER_CHILD - 20
     rows = report("service=speech&reasons=true")
-    total = 6 + 32 * (WEEKS - 2) - 20
     assert sum(int(row["unexplained"]) for row in rows) == STUDENTS * (total - 20)
     for limit in [200, 70]:
         items = timed(f"what's owed, by {limit}", lambda: owed(f"limit={limit}"))
         assert [(item["student_id"], item["owed"]) for item in items] == [(id, total) for id in sorted(students)]
 
-    # This is the longest and largest mandate that's allowed.
-    timed("ten years", lambda: set_mandate(students[0], school, "occupational", 10_080, 522))
+
+def check_the_longest_and_largest_mandate(school, student):
+    timed("ten years", lambda: set_mandate(student, school, "occupational", 10_080, 522))
     assert [row["shortfall"] for row in report(f"service=occupational&to={day(1)}")] == ["8064", "10080"]
 
-    timed("a full day", lambda: fill_a_day(students[0]))
+
+def check_each_minute_of_a_full_day_counts_once(student):
+    timed("a full day", lambda: fill_a_day(student))
     rows = report(f"service=occupational&from={day(2)}&to={day(3)}")
     assert sum(int(row["shortfall"]) for row in rows) == 2 * 10_080 - 24 * 60
 
-    timed("racing absences", lambda: race_with_absences(students[0]))
+
+def check_a_minute_is_made_up_or_excused_but_not_both(student):
+    timed("racing absences", lambda: race_with_absences(student))
     [item] = owed(f"service=occupational&from={day(6)}&to={day(7)}")
     assert item["owed"] == 2 * 10_080 - 120, item
 
-    # These are the longest missed session and the longest student number that are allowed.
-    all_day = {"student_id": students[0], "date": day(8), "start": "00:00", "minutes": 1440, "reason": "student_absent"}
-    assert [outcome(all_day | {"service": service}) for service in ["speech", "occupational"]] == ["over_mandate", "logged"]
-    number = "0-./_ Az" * 25
-    call("PUT", f"/students/{students[0]}", {"number": number, "name": "Ann"})
-    assert {row["student_number"] for row in report(f"student_id={students[0]}&to=9999-12-31")} == {number}
 
-    # One account logged every child's speech at the same time, so they all look like one group.
+def check_the_longest_missed_session(student):
+    all_day = {"student_id": student, "date": day(8), "start": "00:00", "minutes": 1440, "reason": "student_absent"}
+    assert [outcome(all_day | {"service": service}) for service in ["speech", "occupational"]] == ["over_mandate", "logged"]
+
+
+def check_the_longest_student_number(student):
+    number = "0-./_ Az" * 25
+    call("PUT", f"/students/{student}", {"number": number, "name": "Ann"})
+    assert {row["student_number"] for row in report(f"student_id={student}&to=9999-12-31")} == {number}
+
+
+def check_a_group_of_everyone(students):
+    """One account logged every child's speech at the same time, so they all look like one group."""
     listed = timed("a group of everyone", lambda: groups("service=speech&limit=100"))
     assert len(listed) == min(100, 2 * STUDENTS)
     assert all(others == sorted(set(students) - {student}) for student, others in listed)
 
-    # This session shares a minute with each of the 1,440 that the first child had that day.
-    set_mandate(students[1], school, "occupational", 60, WEEKS)
-    call("POST", "/sessions", {
-        "student_id": students[1], "service": "occupational", "date": day(3), "start": "00:00", "minutes": 1440})
-    assert groups(f"service=occupational&student_id={students[1]}") == [(students[1], [students[0]])]
-    assert groups(f"service=occupational&student_id={students[0]}&limit=200") == [(students[0], [students[1]])] * 200
 
-    call("POST", f"/students/{students[-1]}/parents", {"email": "pat@example.com"})
+def check_a_session_shared_with_a_full_day(school, busy_student, other):
+    """The other child's one session shares a minute with each of the busy child's 1,440."""
+    set_mandate(other, school, "occupational", 60, WEEKS)
+    call("POST", "/sessions", {
+        "student_id": other, "service": "occupational", "date": day(3), "start": "00:00", "minutes": 1440})
+    assert groups(f"service=occupational&student_id={other}") == [(other, [busy_student])]
+    assert groups(f"service=occupational&student_id={busy_student}&limit=200") == [(busy_student, [other])] * 200
+
+
+def check_a_parent_sees_only_their_child(student):
+    call("POST", f"/students/{student}/parents", {"email": "pat@example.com"})
     token = parent_token("pat@example.com")
     weeks = timed("a parent's weeks", lambda: call("GET", "/weeks", token=token))["items"]
-    assert [week["student_id"] for week in weeks] == [students[-1]] * WEEKS
-    assert groups("service=speech", token) == [(students[-1], [])] * 2
+    assert [week["student_id"] for week in weeks] == [student] * WEEKS
+    assert groups("service=speech", token) == [(student, [])] * 2
+
+
+def run_the_year():
+    """Each check builds on what the earlier ones stored, so their order matters."""
+    school = call("POST", "/schools", {"name": "Elm"})["id"]
+    students = timed("mandates", lambda: in_parallel(lambda n: enroll(school, n), range(STUDENTS)))
+    busy_student = students[0]
+
+    check_the_report_has_every_short_week(school, students)
+    check_reasons_lower_what_is_owed_but_not_the_report(students)
+    check_the_longest_and_largest_mandate(school, busy_student)
+    check_each_minute_of_a_full_day_counts_once(busy_student)
+    check_a_minute_is_made_up_or_excused_but_not_both(busy_student)
+    check_the_longest_missed_session(busy_student)
+    check_the_longest_student_number(busy_student)
+    check_a_group_of_everyone(students)
+    check_a_session_shared_with_a_full_day(school, busy_student, students[1])
+    check_a_parent_sees_only_their_child(students[-1])
 
 
 def restore_the_year():
